@@ -22,3 +22,9 @@ pub fn Ratio.new(partner: Laps, home: Laps) -> Ratio {
 }
 
 pub fn Ratio.label(self) -> Text { "{@partner}:{@home}" }
+
+// So a rhythm has only one name.
+pub proof fn lowest_terms_are_unique(p: Laps, q: Laps, r: Laps, s: Laps) {
+  require are_coprime(p, q) and are_coprime(r, s) and p * s == r * q
+  claim p == r and q == s
+}

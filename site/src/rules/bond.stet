@@ -1,0 +1,144 @@
+// The relationships that two moons can have, and what each one means for the angles between them.
+import ./ratio { Laps, Ratio, lowest_terms_are_unique }
+
+// These are all in degrees.
+pub const turn = 360
+pub const half_turn = 180
+pub const horseshoe_swing = 270
+pub const tadpole_swing = 10
+
+// A pattern has to come round this many times before it counts.
+pub const least_repeats = 3
+
+pub type Side = ahead | behind
+
+// What the partner does, as seen from the home moon.
+pub type Bond = horseshoe | tadpole(Side) | rhythm(Ratio)
+
+// How far round the planet each moon has gone at one moment, in degrees. These don't wrap at 360,
+// so a lap can't be lost between two readings.
+pub data Reading { home: Int, partner: Int }
+
+// What it means for a record to bear a relationship out. verdict.stet is proved to agree with it.
+pub spec fn bears_out(readings: [Reading], bond: Bond) -> Bool {
+  gaps = gaps_of(readings)
+  match bond {
+    :horseshoe => covers(readings, 1, 1) and never_pass(gaps) and swings(gaps, horseshoe_swing)
+    :tadpole(side) => covers(readings, 1, 1)
+      and never_pass(gaps)
+      and keeps_to(gaps, side)
+      and swings(gaps, tadpole_swing)
+    :rhythm(ratio) => ratio.partner != ratio.home
+      and covers(readings, ratio.partner, ratio.home)
+      and keep_time(readings, ratio)
+  }
+}
+
+spec fn gaps_of(readings: [Reading]) -> [Int] {
+  readings.map(reading => reading.partner - reading.home)
+}
+
+// The record is long enough for a pattern of this many laps to have repeated.
+spec fn covers(readings: [Reading], partner_laps: Int, home_laps: Int) -> Bool {
+  partner_travel(readings) >= least_repeats * partner_laps * turn
+    and home_travel(readings) >= least_repeats * home_laps * turn
+}
+
+spec fn partner_travel(readings: [Reading]) -> Int {
+  if readings.is_empty() { 0 } else { readings[readings.size - 1].partner - readings[0].partner }
+}
+
+spec fn home_travel(readings: [Reading]) -> Int {
+  if readings.is_empty() { 0 } else { readings[readings.size - 1].home - readings[0].home }
+}
+
+// Neither moon draws level with the other.
+spec fn never_pass(gaps: [Int]) -> Bool {
+  every gap in gaps {
+    gap.floor_mod(turn) != 0 and gap.floor_div(turn) == gaps[0].floor_div(turn)
+  }
+}
+
+spec fn keeps_to(gaps: [Int], side: Side) -> Bool {
+  every gap in gaps {
+    if side == :ahead { gap.floor_mod(turn) < half_turn } else { gap.floor_mod(turn) > half_turn }
+  }
+}
+
+// The gap both grows and shrinks by this much, which a moon that's only drifting by can't do.
+spec fn swings(gaps: [Int], degrees: Int) -> Bool {
+  grows(gaps, degrees) and shrinks(gaps, degrees)
+}
+
+pub spec fn grows(gaps: [Int], degrees: Int) -> Bool {
+  any later in 0..gaps.size {
+    any earlier in 0..later { gaps[later] - gaps[earlier] >= degrees }
+  }
+}
+
+pub spec fn shrinks(gaps: [Int], degrees: Int) -> Bool {
+  any later in 0..gaps.size {
+    any earlier in 0..later { gaps[earlier] - gaps[later] >= degrees }
+  }
+}
+
+// Between any two readings, the laps that the moons make are in the ratio, to within one turn.
+spec fn keep_time(readings: [Reading], ratio: Ratio) -> Bool {
+  every a in readings {
+    every b in readings { beat(a, ratio) - beat(b, ratio) < turn }
+  }
+}
+
+spec fn beat(reading: Reading, ratio: Ratio) -> Int {
+  ratio.home * reading.partner - ratio.partner * reading.home
+}
+
+// One record can't be read in two ways, so a wrong name is never credited beside the right one.
+pub proof fn only_one_is_borne_out(readings: [Reading], bond: Bond, other: Bond) {
+  require bears_out(readings, bond) and bears_out(readings, other)
+  claim bond == other
+
+  fixes_the_pace(readings, bond)
+  fixes_the_pace(readings, other)
+  (a, b) = (pace(bond), pace(other))
+  paces_agree(partner_travel(readings), home_travel(readings), a.0, a.1, b.0, b.1)
+  lowest_terms_are_unique(a.0, a.1, b.0, b.1)
+  if bond is :tadpole(side) { stays_on_one_side(gaps_of(readings), side) }
+  if other is :tadpole(side) { stays_on_one_side(gaps_of(readings), side) }
+}
+
+// The partner's laps and the home moon's.
+spec fn pace(bond: Bond) -> (Laps, Laps) {
+  if bond is :rhythm(ratio) { (ratio.partner, ratio.home) } else { (1, 1) }
+}
+
+proof fn fixes_the_pace(readings: [Reading], bond: Bond) {
+  require bears_out(readings, bond)
+  claim -turn
+    < pace(bond).1 * partner_travel(readings) - pace(bond).0 * home_travel(readings)
+    < turn
+
+  last = readings.size - 1
+  if bond is :rhythm(ratio) {
+    prove beat(readings[last], ratio) - beat(readings[0], ratio) < turn
+    prove beat(readings[0], ratio) - beat(readings[last], ratio) < turn
+  } else {
+    prove -turn < gaps_of(readings)[last] - gaps_of(readings)[0] < turn
+  }
+}
+
+// Two different paces, p:q and r:s, would have come more than a turn apart in three repeats.
+proof fn paces_agree(partner: Int, home: Int, p: Laps, q: Laps, r: Laps, s: Laps) {
+  require -turn < q * partner - p * home < turn and -turn < s * partner - r * home < turn
+  require home >= least_repeats * max(q, s) * turn
+  claim p * s == r * q
+
+  prove (p * s - r * q) * home == q * (s * partner - r * home) - s * (q * partner - p * home)
+  prove -home < (p * s - r * q) * home < home
+}
+
+proof fn stays_on_one_side(gaps: [Int], side: Side) {
+  require gaps.size > 0 and never_pass(gaps) and keeps_to(gaps, side)
+  claim not grows(gaps, horseshoe_swing)
+  claim not (keeps_to(gaps, :ahead) and keeps_to(gaps, :behind))
+}
