@@ -1,4 +1,5 @@
 // The name of an orbital rhythm, such as 3:2.
+import json { Json }
 
 // With large enough numbers any two moons seem to keep time, so only small ones count.
 pub const most_laps = 9
@@ -8,6 +9,8 @@ pub type Laps = Int where 1 <= it <= most_laps
 // The partner makes `partner` laps while the home moon makes `home`.
 pub type Ratio { pub readonly partner: Laps, pub readonly home: Laps }
   claim are_coprime(@partner, @home)
+
+pub Ratio is Json
 
 pub fn are_coprime(a: Laps, b: Laps) -> Bool {
   every factor in 2..=most_laps { a % factor != 0 or b % factor != 0 }

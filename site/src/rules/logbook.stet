@@ -1,0 +1,56 @@
+// The relationships that a visitor has identified.
+import json { Json }
+import ./bond { bears_out }
+import ./moons { Moon }
+import ./record { Record }
+import ./survey { Relationship }
+import ./verdict { Doubt }
+
+pub data Entry { relationship: Relationship, day: Int }
+
+// Other files can't write `entries`, so `propose` is the only way to add one.
+pub type Logbook { pub readonly entries: List<Entry> }
+  // Each pair is logged once, whichever of its moons it was seen from.
+  // allow(slow-guard): twelve moons make only 66 pairs.
+  claim every later in 0..@entries.size {
+    every earlier in 0..later { not is_same_pair(@entries[earlier], @entries[later]) }
+  }
+
+pub Logbook is Json
+
+fn is_same_pair(a: Entry, b: Entry) -> Bool {
+  pair = (a.relationship.home, a.relationship.partner)
+  pair == (b.relationship.home, b.relationship.partner)
+    or pair == (b.relationship.partner, b.relationship.home)
+}
+
+pub fn Logbook.new() -> Logbook { Logbook { entries: [] } }
+
+pub fn Logbook.entry_for(self, a: Moon, b: Moon) -> Entry? {
+  @entries.first_where(entry => entry.relationship.joins(a, b))
+}
+
+pub type Outcome = credited | already_logged | doubted(Doubt)
+
+pub fn Logbook.propose(edit self, proposed: Relationship, record: Record, day: Int) -> Outcome {
+  spec entry = Entry { relationship: proposed, day }
+  spec is_new = every logged in old @entries { not is_same_pair(logged, entry) }
+  spec is_true = bears_out(record.between(proposed.home, proposed.partner), proposed.bond)
+  claim (result is :credited) == (is_new and is_true)
+  claim if result is :credited {
+    @entries == old @entries + [entry]
+  } else {
+    identical(self, old self)
+  }
+
+  Relationship { home, partner, bond } = proposed
+  if @entry_for(home, partner) is not none { return :already_logged }
+  if verdict.doubt(record.between(home, partner), bond) is some(doubt) { return :doubted(doubt) }
+  @entries.push(Entry { relationship: proposed, day })
+  :credited
+}
+
+// Those of `known` that aren't logged yet.
+pub fn Logbook.missing(self, known: [Relationship]) -> List<Relationship> {
+  known.filter(relationship => @entry_for(relationship.home, relationship.partner) is none)
+}

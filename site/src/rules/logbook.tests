@@ -1,0 +1,51 @@
+import ./ratio { Ratio }
+import ./sky { Sky }
+
+const galop_leads = Relationship { home: :bolero, partner: :galop, bond: :tadpole(:ahead) }
+const bolero_trails = Relationship { home: :galop, partner: :bolero, bond: :tadpole(:behind) }
+
+test "a pair is logged once, whichever moon it's seen from" {
+  record = Sky().record
+  var book = Logbook()
+  first = each(galop_leads, bolero_trails)
+  expect book.propose(first, record, 150) is :credited
+  expect book.propose(each(galop_leads, bolero_trails), record, 160) is :already_logged
+  expect book.entries == [Entry { relationship: first, day: 150 }]
+  expect book.missing([galop_leads]).is_empty()
+}
+
+test "a wrong name isn't logged, and doesn't use up the pair" {
+  record = Sky().record
+  var book = Logbook()
+  wrong = Relationship { ..galop_leads, bond: :horseshoe }
+  expect book.propose(wrong, record, 150) is :doubted(:small_swing)
+  expect book.missing([galop_leads]) == [galop_leads]
+  expect book.propose(galop_leads, record, 150) is :credited
+}
+
+test "no moon is related to itself" {
+  var book = Logbook()
+  bond: bond.Bond = each(:horseshoe, :tadpole(:ahead), :rhythm(Ratio(1, 1)), :rhythm(Ratio(2, 1)))
+  expect book.propose(Relationship { home: :jig, partner: :jig, bond }, Sky().record, 0)
+    is :doubted(_)
+}
+
+fn saved_entry(home: Str, partner: Str, partner_laps: Int, home_laps: Int) -> Text {
+  json.fill(
+    `{"relationship":{"home":?,"partner":?,"bond":{"rhythm":{"partner":?,"home":?}}},"day":150}`,
+    home,
+    partner,
+    partner_laps,
+    home_laps,
+  )
+}
+
+fn can_read(entries: [Text]) -> Bool {
+  json.try_decode<Logbook>(`{"entries":[` + entries.join(",") + "]}") is not none
+}
+
+test "a saved logbook can't bring in a repeated pair, or a ratio that isn't in lowest terms" {
+  expect can_read([saved_entry("bolero", "polka", 3, 2)])
+  expect not can_read([saved_entry("bolero", "polka", 6, 4)])
+  expect not can_read([saved_entry("bolero", "polka", 3, 2), saved_entry("polka", "bolero", 2, 3)])
+}
