@@ -1,0 +1,49 @@
+// The ringed planet.
+import browser
+import ../rules/vector { Vector }
+import ./pen { Pen, Sunlight, circle, disc, glow, night_side, outline }
+
+// A ring's edges are measured in radii of the planet.
+data Ring { inner: F64, outer: F64, color: Literal }
+
+const rings: List<Ring> = [
+  Ring { inner: 1.2, outer: 1.38, color: "#a8957a38" },
+  Ring { inner: 1.39, outer: 1.5, color: "#d3bc9480" },
+  Ring { inner: 1.5, outer: 1.62, color: "#ecd9b2b0" },
+  Ring { inner: 1.63, outer: 1.72, color: "#d9c39b98" },
+  Ring { inner: 1.78, outer: 1.9, color: "#c2b39a78" },
+  Ring { inner: 1.92, outer: 1.96, color: "#b5aa9858" },
+]
+
+// The clouds' colors, from the equator to the pole.
+const bands: List<Text> = [
+  "#f0d9a8", "#dcb57e", "#ebcf9c", "#cfa470", "#dfc290", "#b9a582", "#8f9a94",
+]
+
+pub fn draw_from_above(pen: Pen, center: Vector, radius: F64, sun: Sunlight) {
+  glow(pen, center, radius * 2.4, "#e8c890")
+  for ring in rings {
+    circle(pen, center, radius * (ring.inner + ring.outer) / 2.0)
+    outline(pen, ring.color, radius * (ring.outer - ring.inner))
+  }
+
+  cast_shadow(pen, center, radius, sun)
+  for i, color in bands {
+    latitude = (90.0 * F64(i) / F64(bands.size)).to_radians()
+    disc(pen, center, radius * latitude.cos(), color)
+  }
+
+  night_side(pen, center, radius, sun)
+}
+
+fn cast_shadow(pen: Pen, center: Vector, radius: F64, sun: Sunlight) {
+  pen.save()
+  circle(pen, center, radius * 1.98)
+  pen.clip()
+  pen.translate(center.x, center.y)
+  pen.rotate(sun.angle)
+  pen.global_alpha = 0.8 * sun.strength
+  pen.fill_style = "#11152e"
+  pen.fill_rect(-2.0 * radius, -radius, 2.0 * radius, 2.0 * radius)
+  pen.restore()
+}

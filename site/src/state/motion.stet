@@ -1,0 +1,32 @@
+// The running sky. Only this file can change it, and this file knows nothing of the viewpoint.
+import ../rules/sky { Sky }
+
+pub table Speed | label: Str | days_per_second: F64 {
+  slow          | "¼×"       | 0.25
+  normal        | "1×"       | 1.0
+  fast          | "3×"       | 3.0
+  fastest       | "8×"       | 8.0
+}
+
+// A hidden tab gets no frames, so a longer gap than this is cut short.
+const longest_frame_seconds = 0.25
+
+pub var sky = Sky()
+pub var speed = Speed.normal
+pub var is_playing = not Window.matches_media("(prefers-reduced-motion: reduce)")
+
+pub live day = @sky.day()
+
+pub fn set_speed(chosen: Speed) { @speed = chosen }
+pub fn play_or_pause() { @is_playing = not @is_playing }
+
+task run {
+  run while @is_playing
+
+  var last_frame = await Window.next_frame()
+  loop {
+    now = await Window.next_frame()
+    @sky.run(min((now - last_frame) / 1000.0, longest_frame_seconds) * @speed.days_per_second)
+    last_frame = now
+  }
+}

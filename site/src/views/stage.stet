@@ -1,0 +1,40 @@
+// The canvas, and the loop that paints it.
+import browser
+import ../draw/orbits
+import ../draw/pen { Pen }
+import ../rules/vector { Vector }
+import ../state/motion
+
+pub view Stage() {
+  <canvas
+    id="sky"
+    role="img"
+    aria-label="Twelve moons circle a ringed planet"
+    on.mount={await animate(element)}
+  ></canvas>
+}
+
+fn animate(canvas: HTMLCanvasElement) {
+  pen = canvas.get_context("2d") else return
+  loop {
+    _ = await Window.next_frame()
+    size = fit(canvas, pen)
+    orbits.draw(pen, size, motion.sky)
+  }
+}
+
+// Gives the canvas as many pixels as the screen has there, and returns its size in CSS pixels.
+fn fit(canvas: HTMLCanvasElement, pen: Pen) -> Vector {
+  size = Vector { x: F64(max(canvas.client_width, 1)), y: F64(max(canvas.client_height, 1)) }
+  density = min(window.device_pixel_ratio, 2.0)
+  (width, height) =
+    ((size.x * density).to_int_clamped(1, 16_384), (size.y * density).to_int_clamped(1, 16_384))
+  if canvas.width != width or canvas.height != height {
+    canvas.width = width
+    canvas.height = height
+  }
+
+  pen.set_transform(density, 0, 0, density, 0, 0)
+  pen.line_join = :round
+  size
+}
