@@ -36,7 +36,7 @@ fn place(size: Vector, fix: Fix) -> Vector {
 fn last_lap(size: Vector, sky: Sky, moon: Moon) -> List<Vector> {
   var points: List<Vector> = [place(size, sky.now(moon))]
   for ticks_ago in 1..trail_ticks {
-    fix = sky.earlier(moon, ticks_ago)
+    fix = sky.seen(moon, ticks_ago)
     if sky.now(moon).angle - fix.angle > tau { break }
     points.push(place(size, fix))
   }

@@ -74,7 +74,7 @@ fn Sky.steady_degrees(self, moon: Moon) -> Int {
 
 pub fn Sky.day(self) -> Int { @ticks / ticks_per_day }
 
-pub fn Sky.earlier(self, moon: Moon, ticks_ago: Int) -> Fix {
+fn Sky.earlier(self, moon: Moon, ticks_ago: Int) -> Fix {
   require 0 <= ticks_ago < trail_ticks
 
   @trails[Int(moon)][(@ticks - ticks_ago).floor_mod(trail_ticks)]
@@ -83,6 +83,11 @@ pub fn Sky.earlier(self, moon: Moon, ticks_ago: Int) -> Fix {
 // Where to show a moon. That's between its last two fixes, so that slow motion is smooth.
 pub fn Sky.now(self, moon: Moon) -> Fix {
   @earlier(moon, 1) + (@earlier(moon, 0) - @earlier(moon, 1)) * @part_tick
+}
+
+// A point of a moon's trail, which starts from where the moon is shown.
+pub fn Sky.seen(self, moon: Moon, age: Int) -> Fix {
+  if age == 0 { @now(moon) } else { @earlier(moon, age) }
 }
 
 // The nearest to the planet and the farthest from it that a moon has lately been.

@@ -1,0 +1,65 @@
+import ./viewpoint { Mode }
+
+fn from(home: Moon, mode: Mode) -> Viewpoint {
+  var viewpoint = Viewpoint()
+  viewpoint.stand_on(home)
+  viewpoint.set_mode(mode)
+  viewpoint
+}
+
+// Lets the sky run for four seconds, by when the camera has settled.
+fn settle(edit camera: Camera, edit sky: Sky, viewpoint: Viewpoint, frames: Int = 80) {
+  for _ in 0..frames {
+    sky.run(0.05)
+    camera.follow(sky, viewpoint, 0.05)
+  }
+}
+
+fn trail(viewpoint: Viewpoint, moon: Moon) -> List<Vector> {
+  var sky = Sky(), camera = Camera()
+
+  // The camera is caught on its way somewhere else, which mustn't leave a trace.
+  settle(edit camera, edit sky, from(:polka, :turning), frames: 3)
+  settle(edit camera, edit sky, viewpoint)
+  frames = camera.frames(sky)
+  List.filled_by(frames.size, age => camera.place(sky.seen(moon, age), frames[age]))
+}
+
+test "a pinned moon stays in the middle of the view" {
+  moon = Moon.all[each(0..12)]
+  expect trail(from(moon, :pinned), moon).all(point => point.length() < 0.0001)
+}
+
+test "a turning view holds its moon straight below the planet" {
+  moon = Moon.all[each(0..12)]
+  expect trail(from(moon, :turning), moon).all(point => point.x.abs() < 0.0001 and point.y < 0.0)
+}
+
+test "from Jig, Reel's trail goes everywhere round the orbit but past Jig" {
+  points = trail(from(:jig, :turning), :reel)
+  expect points.all(point => point.y > 0.0 or point.x.abs() > 0.3)
+  expect points.any(point => point.x > 0.9) and points.any(point => point.x < -0.9)
+}
+
+test "from Bolero, Galop stays on the leading side and Conga on the trailing side" {
+  expect trail(from(:bolero, :turning), :galop).all(point => point.x > 1.0)
+  expect trail(from(:bolero, :turning), :conga).all(point => point.x < -1.0)
+}
+
+fn radial_width(points: [Vector]) -> F64 {
+  radii = points.map(point => point.length())
+  (radii.max() else 0.0) - (radii.min() else 0.0)
+}
+
+test "a shared lane is drawn about four times as wide" {
+  var true_scale = from(:jig, :turning)
+  true_scale.widens_lane = false
+  widened = radial_width(trail(from(:jig, :turning), :reel))
+  expect (widened / radial_width(trail(true_scale, :reel))).is_near(4.0, 0.25)
+}
+
+test "only the moons that share an orbit have a lane to widen" {
+  sky = Sky()
+  sharing = Moon.all.filter(moon => shared_lane(sky, from(moon, :turning)) is not none)
+  expect sharing == [:jig, :reel, :bolero, :galop, :conga]
+}

@@ -1,0 +1,37 @@
+// Where the visitor is looking from, and at what.
+import ./moons { Moon }
+
+pub table Mode | label: Str {
+  above        | "Above"
+  pinned       | "Pinned"
+  turning      | "Turning"
+}
+
+pub type Viewpoint {
+  pub readonly mode: Mode = :above,
+  pub readonly home: Moon? = none,
+  pub readonly partner: Moon? = none,
+  pub widens_lane: Bool = true,
+}
+  claim if @home is none { @mode == :above and @partner is none } else { @partner != @home }
+
+pub fn Viewpoint.new() -> Viewpoint { Viewpoint {} }
+
+// Moving to the moon that's being watched makes the two change places.
+pub fn Viewpoint.stand_on(edit self, moon: Moon) {
+  if @partner == moon { @partner = @home }
+  @home = moon
+  if @mode == :above { @mode = :turning }
+}
+
+// Choosing the same moon again stops watching it.
+pub fn Viewpoint.watch(edit self, moon: Moon) {
+  if @home is none or @home == moon { return }
+  @partner = if @partner == moon { none } else { moon }
+}
+
+pub fn Viewpoint.set_mode(edit self, mode: Mode) {
+  if @home is not none { @mode = mode }
+}
+
+pub fn Viewpoint.pair(self) -> (Moon, Moon)? { (try @home, try @partner) }
