@@ -44,3 +44,52 @@ h1 { margin: 0; font-size: 1.7rem; font-weight: 400; color: var(--gold) }
 
 .time { display: flex; align-items: center; gap: .5rem }
 .day { color: var(--faint); font-variant-numeric: tabular-nums; white-space: nowrap }
+.caption { margin: .3rem 0 0; color: var(--faint); line-height: 1.4 }
+.option { position: absolute; inset: auto auto .9rem 1.4rem; color: var(--faint) }
+
+/* The desk beside it. */
+
+.desk {
+  flex: none;
+  display: flex;
+  flex-direction: column;
+  width: 24rem;
+  border-left: 1px solid var(--line);
+  background: var(--panel);
+  counter-reset: step;
+}
+
+.leaf { flex: 1; display: grid; gap: .9rem; align-content: start; padding: .9rem 1.1rem; overflow-y: auto }
+
+.step { display: grid; gap: .5rem; counter-increment: step }
+.step h2 { margin: 0; font-size: 1.15rem; font-weight: 400 }
+.step h2::before { content: counter(step); margin-right: .55rem; color: var(--gold) }
+
+.moons { display: grid; grid-template-columns: repeat(4, 1fr); gap: .25rem }
+
+.moons button {
+  display: flex;
+  align-items: center;
+  gap: .4rem;
+  padding: .25rem .45rem;
+  border: 1px solid var(--line);
+  border-radius: 1rem;
+  font-size: .85rem;
+}
+
+.moons button::before {
+  content: "";
+  flex: none;
+  width: .55rem;
+  height: .55rem;
+  border-radius: 50%;
+  background: var(--moon);
+}
+
+.moons button:hover:enabled { border-color: var(--moon) }
+.moons button:disabled { opacity: .3 }
+
+.moons button[aria-pressed="true"] {
+  border-color: var(--moon);
+  background: color-mix(in srgb, var(--moon) 24%, transparent);
+}

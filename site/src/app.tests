@@ -1,5 +1,5 @@
-import test_tabs { open_blank_tab, wait }
-import ./helpers { day, open_page }
+import test_tabs { BrowserTab, open_blank_tab, wait }
+import ./helpers { color_from_middle, day, open_page, text_of }
 
 with test_tabs
 
@@ -21,4 +21,44 @@ test "the sky starts paused for someone who has asked for less motion" {
   tab.set_reduced_motion(true)
   tab.visit("/")
   expect tab.is_visible("Play")
+}
+
+test "picking a moon turns the view with it, and the moon then holds still" {
+  tab = open_page()
+  expect tab.is_disabled("Turning") and not tab.is_visible("Watch Waltz")
+  tab.click("Stand on Pavane")
+  expect tab.is_disabled("Watch Pavane") and tab.is_visible("Watch Waltz")
+  expect text_of(tab, ".caption") == "The view is turning with Pavane's orbit."
+
+  // Pavane is 4.75 units out, and the 5.1 units of the whole system take about 351 pixels.
+  for _ in 0..2 {
+    wait(3s)
+    expect color_from_middle(tab, 0, 327) == "#a3a8ff"
+  }
+
+  tab.click("Pinned")
+  wait(3s)
+  expect color_from_middle(tab, 0, 0) == "#a3a8ff"
+}
+
+// Counts the times that Reel's green trail crosses a line going up (-1) or down (1) from the
+// planet. It keeps a little to the left, clear of both moons and their names.
+fn lanes_crossed(tab: BrowserTab, direction: Int) -> Int {
+  var count = 0, was_on_trail = false
+  for distance in 230..340 by 2 {
+    color = color_from_middle(tab, -50, direction * distance)
+    is_on_trail = color[1..3] < "70" and color[3..5] > "70"
+    if is_on_trail and not was_on_trail { count += 1 }
+    was_on_trail = is_on_trail
+  }
+
+  count
+}
+
+test "from Jig, Reel's trail has two lanes on the far side, and a gap at Jig" {
+  tab = open_page()
+  for button in ["Pause", "Stand on Jig", "Watch Reel"] { tab.click(button) }
+
+  wait(3s)
+  expect (lanes_crossed(tab, -1), lanes_crossed(tab, 1)) == (2, 0)
 }

@@ -13,3 +13,10 @@ pub fn text_of(tab: BrowserTab, selector: Str) -> Text { tab.texts(css(selector)
 pub fn day(tab: BrowserTab) -> Int {
   text_of(tab, ".day").strip_prefix("Day ")?.to_int() else panic("the day isn't shown")
 }
+
+// The color, as #rrggbb, that's this many pixels right of the middle of the sky and down from it.
+pub fn color_from_middle(tab: BrowserTab, right: Int, down: Int) -> Text {
+  box = tab.bounding_box(css("#sky"))
+  color = tab.color_at(css("#sky"), box.width / 2.0 + F64(right), box.height / 2.0 + F64(down))
+  "#{color.r.hex(2)}{color.g.hex(2)}{color.b.hex(2)}"
+}

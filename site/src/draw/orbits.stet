@@ -1,62 +1,127 @@
 // The system as seen from over the planet's north pole.
 import browser
 import math { tau }
+import ../rules/camera { Camera, Frame }
 import ../rules/moons { Moon, planet_radius }
-import ../rules/sky { Fix, Sky, trail_ticks }
+import ../rules/sky { Sky, trail_ticks }
 import ../rules/vector { Vector }
-import ./pen { Pen, Sunlight, disc, glow, label, line }
+import ../rules/viewpoint { Viewpoint }
+import ./pen { Pen, Sunlight, circle, disc, glow, label, line, outline, shadow_strength, sun_angle }
 import ./planet
 import ./stars
 
 // A trail is drawn in this many pieces, each fainter than the last.
 const fade_steps = 16
+const shortest_stroke_pixels = 3.0
 
-pub fn draw(pen: Pen, size: Vector, sky: Sky) {
-  stars.draw(pen, size, size / 2.0, 0.0, 0.0)
-  planet.draw_from_above(pen, size / 2.0, planet_radius * scale(size), Sunlight {
-    angle: -2.4,
-    strength: 1.0,
-  })
-
-  for moon in Moon.all {
-    draw_trail(pen, last_lap(size, sky, moon), moon.color, 1.2, 0.7)
-  }
-
-  for moon in Moon.all {
-    draw_moon(pen, moon, place(size, sky.now(moon)), scale(size))
-  }
+// `scale` is in pixels for each unit of length.
+data Scene {
+  sky: read Sky,
+  camera: read Camera,
+  viewpoint: Viewpoint,
+  frames: List<Frame>,
+  middle: Vector,
+  scale: F64,
 }
 
-fn scale(size: Vector) -> F64 { min(size.x, size.y) / 11.0 }
+pub fn draw(pen: Pen, size: Vector, sky: Sky, camera: Camera, viewpoint: Viewpoint) {
+  scale = 0.47 * min(size.x, size.y) / camera.reach
+  scene = Scene { sky, camera, viewpoint, frames: camera.frames(sky), middle: size / 2.0, scale }
+  sun = Sunlight { angle: camera.heading - sun_angle, strength: shadow_strength(camera.spin) }
+  center = scene.on_screen(scene.frames[0].planet)
 
-fn place(size: Vector, fix: Fix) -> Vector {
-  size / 2.0 + Vector.polar(fix.radius * scale(size), -fix.angle)
-}
-
-fn last_lap(size: Vector, sky: Sky, moon: Moon) -> List<Vector> {
-  var points: List<Vector> = [place(size, sky.now(moon))]
-  for ticks_ago in 1..trail_ticks {
-    fix = sky.seen(moon, ticks_ago)
-    if sky.now(moon).angle - fix.angle > tau { break }
-    points.push(place(size, fix))
+  stars.draw(pen, size, scene.middle, camera.heading, camera.spin)
+  if viewpoint.mode == :turning and viewpoint.home is some(home) {
+    draw_spoke(pen, center, scene.place(home, 0))
   }
 
-  points
+  planet.draw_from_above(pen, center, planet_radius * camera.planet_scale() * scale, sun)
+  for moon in Moon.all { scene.draw_trail(pen, moon) }
+
+  for moon in Moon.all { scene.draw_moon(pen, moon) }
 }
 
-fn draw_trail(pen: Pen, points: [Vector], color: Str, width: F64, opacity: F64) {
+fn Scene.on_screen(self, point: Vector) -> Vector {
+  @middle + Vector { x: point.x, y: -point.y } * @scale
+}
+
+fn Scene.place(self, moon: Moon, age: Int) -> Vector {
+  @on_screen(@camera.place(@sky.seen(moon, age), @frames[age]))
+}
+
+// The line that a turning view holds its moon on.
+fn draw_spoke(pen: Pen, center: Vector, home: Vector) {
+  pen.set_line_dash([2, 6])
+  line(pen, [center, center + (home - center) * 10.0], "#8b93bd70", 1.0)
+  pen.set_line_dash([])
+}
+
+// Follows a moon back in time until its trail is `length` pixels long. Also returns how many
+// ticks that took.
+fn Scene.trace(self, moon: Moon, length: F64) -> (List<Vector>, Int) {
+  var points: List<Vector> = [@place(moon, 0)], covered = 0.0
+  for age in 1..trail_ticks {
+    point = @place(moon, age)
+    stride = (point - points[points.size - 1]).length()
+    if stride < shortest_stroke_pixels { continue }
+    points.push(point)
+    covered += stride
+    if covered >= length { return (points, age) }
+  }
+
+  (points, trail_ticks - 1)
+}
+
+fn Scene.draw_trail(self, pen: Pen, moon: Moon) {
+  riding = @camera.riding()
+  (nearest, farthest) = @sky.lane(moon)
+  lap = tau * @scale * (nearest + farthest) / 2.0
+  if moon == @viewpoint.partner {
+    (points, _) = @trace(moon, lap * (0.95 + 24.0 * riding))
+    stroke_fading(pen, points, moon.color, 7.0, 0.1)
+    stroke_fading(pen, points, moon.color, 1.9, 1.0)
+    return
+  }
+
+  // As in a long exposure, a moon that lingers leaves a brighter line than one that rushes by.
+  (points, age) = @trace(moon, lap * (0.95 + 1.6 * riding))
+  laps_made = (@sky.now(moon).angle - @sky.seen(moon, age).angle) / tau
+  exposure = 0.7 * (1.0 - riding) + (0.02 * laps_made * laps_made).clamp(0.16, 0.9) * riding
+  stroke_fading(pen, points, moon.color, 1.3, exposure * @emphasis(moon))
+}
+
+// While a pair is being watched, the other moons step back.
+fn Scene.emphasis(self, moon: Moon) -> F64 {
+  if @viewpoint.partner is none or @viewpoint.has_chosen(moon) { 1.0 } else { 0.4 }
+}
+
+fn stroke_fading(pen: Pen, points: [Vector], color: Str, width: F64, opacity: F64) {
   last = points.size - 1
   for piece in 0..fade_steps {
-    pen.global_alpha = opacity * (1.0 - (F64(piece) / F64(fade_steps)).powi(2))
+    pen.global_alpha = opacity * (1.0 - (F64(piece) / F64(fade_steps)).powi(3))
     line(pen, points[last * piece / fade_steps..=last * (piece + 1) / fade_steps], color, width)
   }
 
   pen.global_alpha = 1
 }
 
-fn draw_moon(pen: Pen, moon: Moon, at: Vector, scale: F64) {
-  radius = min(2.0 + moon.radius * scale * 0.6, 12.0)
+fn Scene.draw_moon(self, pen: Pen, moon: Moon) {
+  at = @place(moon, 0)
+  radius = min(2.0 + moon.radius * @scale * 0.6, 11.0)
+  pen.global_alpha = @emphasis(moon).sqrt()
   glow(pen, at, radius * 3.5, moon.color)
   disc(pen, at, radius, moon.color)
-  label(pen, moon.title, at - Vector { y: radius + 9.0 }, moon.color)
+  if moon == @viewpoint.home {
+    circle(pen, at, radius + 5.0)
+    outline(pen, "#ffffff", 1.5)
+  }
+
+  label(
+    pen,
+    moon.title,
+    at - Vector { y: radius + 11.0 },
+    moon.color,
+    is_bold: @viewpoint.has_chosen(moon),
+  )
+  pen.global_alpha = 1
 }

@@ -5,6 +5,9 @@ import ../rules/vector { Vector }
 
 pub type Pen = CanvasRenderingContext2D
 
+// The direction of the sun among the stars, in radians.
+pub const sun_angle = 2.4
+
 // Where the sun is, as an angle on the screen, and how dark its shadows are, from 0 to 1.
 pub data Sunlight { angle: F64, strength: F64 }
 
@@ -48,14 +51,21 @@ pub fn glow(pen: Pen, center: Vector, radius: F64, color: Str) {
   pen.fill()
 }
 
-// Darkens the half of a globe that faces away from the sun.
-pub fn night_side(pen: Pen, center: Vector, radius: F64, sun: Sunlight) {
+// Makes a disc look round, by darkening its edge and the half that faces away from the sun.
+pub fn shade_globe(pen: Pen, center: Vector, radius: F64, sun: Sunlight) {
+  edge = pen.create_radial_gradient(center.x, center.y, 0, center.x, center.y, radius)
+  edge.add_color_stop(0.3, "#140e1800")
+  edge.add_color_stop(0.8, "#140e1830")
+  edge.add_color_stop(1, "#140e1888")
+  circle(pen, center, radius)
+  pen.fill_style = edge
+  pen.fill()
+
   (noon, midnight) =
     (center + Vector.polar(radius, sun.angle), center - Vector.polar(radius, sun.angle))
   dusk = pen.create_linear_gradient(noon.x, noon.y, midnight.x, midnight.y)
   dusk.add_color_stop(0.3, "rgb(8 10 24 / 0)")
   dusk.add_color_stop(0.7, "rgb(8 10 24 / {(0.8 * sun.strength).to_fixed(3)})")
-  circle(pen, center, radius)
   pen.fill_style = dusk
   pen.fill()
 }

@@ -1,7 +1,7 @@
 // The ringed planet.
 import browser
 import ../rules/vector { Vector }
-import ./pen { Pen, Sunlight, circle, disc, glow, night_side, outline }
+import ./pen { Pen, Sunlight, circle, glow, shade_globe, outline }
 
 // A ring's edges are measured in radii of the planet.
 data Ring { inner: F64, outer: F64, color: Literal }
@@ -17,7 +17,8 @@ const rings: List<Ring> = [
 
 // The clouds' colors, from the equator to the pole.
 const bands: List<Text> = [
-  "#f0d9a8", "#dcb57e", "#ebcf9c", "#cfa470", "#dfc290", "#b9a582", "#8f9a94",
+  "#f4e0b2", "#e9cd98", "#d6ab74", "#ecd3a2", "#dfbb85", "#cda06c", "#e4c895", "#d3b382", "#dcc69a",
+  "#b9a988", "#9ba396", "#7f9195",
 ]
 
 pub fn draw_from_above(pen: Pen, center: Vector, radius: F64, sun: Sunlight) {
@@ -28,13 +29,16 @@ pub fn draw_from_above(pen: Pen, center: Vector, radius: F64, sun: Sunlight) {
   }
 
   cast_shadow(pen, center, radius, sun)
-  for i, color in bands {
-    latitude = (90.0 * F64(i) / F64(bands.size)).to_radians()
-    disc(pen, center, radius * latitude.cos(), color)
-  }
+  clouds = pen.create_radial_gradient(center.x, center.y, 0, center.x, center.y, radius)
+  for i, color in bands { clouds.add_color_stop(latitude(i).cos().abs(), color) }
 
-  night_side(pen, center, radius, sun)
+  circle(pen, center, radius)
+  pen.fill_style = clouds
+  pen.fill()
+  shade_globe(pen, center, radius, sun)
 }
+
+fn latitude(band: Int) -> F64 { (90.0 * F64(band) / F64(bands.size - 1)).to_radians() }
 
 fn cast_shadow(pen: Pen, center: Vector, radius: F64, sun: Sunlight) {
   pen.save()

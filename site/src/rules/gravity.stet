@@ -17,8 +17,8 @@ table launch(moon: Moon) -> Launch {
   :reel   => Launch { days: 1.024, degrees: 180.0 }
   :polka  => Launch { days: 1.88, eccentricity: 0.25, degrees: 120.0 }
   :bolero => Launch { days: 2.82, degrees: 0.0 }
-  :galop  => Launch { days: 2.82, degrees: 36.0 }
-  :conga  => Launch { days: 2.82, degrees: -47.0 }
+  :galop  => Launch { days: 2.82, degrees: 97.0 }
+  :conga  => Launch { days: 2.82, degrees: -77.0 }
   :hora   => Launch { days: 3.65, eccentricity: 0.02, degrees: 200.0 }
   :samba  => Launch { days: 5.17, eccentricity: 0.3, degrees: 180.0 }
   :tango  => Launch { days: 5.64, eccentricity: 0.33, degrees: 70.0 }

@@ -14,7 +14,7 @@ pub table Moon | title: Str | color: Literal | radius: F64 {
   bolero       | "Bolero"   | "#ff9f5a"      | 0.072
   galop        | "Galop"    | "#b6f06b"      | 0.036
   conga        | "Conga"    | "#74c0ff"      | 0.036
-  hora         | "Hora"     | "#c9cfdd"      | 0.044
+  hora         | "Hora"     | "#a3abc0"      | 0.044
   samba        | "Samba"    | "#f6f08a"      | 0.048
   tango        | "Tango"    | "#ff7171"      | 0.052
   minuet       | "Minuet"   | "#e59bff"      | 0.052

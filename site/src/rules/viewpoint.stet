@@ -35,3 +35,5 @@ pub fn Viewpoint.set_mode(edit self, mode: Mode) {
 }
 
 pub fn Viewpoint.pair(self) -> (Moon, Moon)? { (try @home, try @partner) }
+
+pub fn Viewpoint.has_chosen(self, moon: Moon) -> Bool { @home == moon or @partner == moon }

@@ -13,9 +13,11 @@ const longest_frame_seconds = 0.25
 
 pub var sky = Sky()
 pub var speed = Speed.normal
-pub var is_playing = not Window.matches_media("(prefers-reduced-motion: reduce)")
+pub var is_playing = not is_unwelcome()
 
 pub live day = @sky.day()
+
+pub fn is_unwelcome() -> Bool { Window.matches_media("(prefers-reduced-motion: reduce)") }
 
 pub fn set_speed(chosen: Speed) { @speed = chosen }
 pub fn play_or_pause() { @is_playing = not @is_playing }

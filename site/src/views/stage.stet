@@ -2,24 +2,31 @@
 import browser
 import ../draw/orbits
 import ../draw/pen { Pen }
+import ../rules/camera { Camera }
 import ../rules/vector { Vector }
 import ../state/motion
+import ../state/observer
+import ./caption
 
 pub view Stage() {
   <canvas
     id="sky"
     role="img"
-    aria-label="Twelve moons circle a ringed planet"
+    aria-label={caption.describe(observer.looking)}
     on.mount={await animate(element)}
   ></canvas>
 }
 
 fn animate(canvas: HTMLCanvasElement) {
   pen = canvas.get_context("2d") else return
+  var camera = Camera(), last_frame: F64? = none
   loop {
-    _ = await Window.next_frame()
+    now = await Window.next_frame()
+    seconds = (now - (last_frame else now)) / 1000.0
+    last_frame = now
+    camera.follow(motion.sky, observer.looking, seconds, is_instant: motion.is_unwelcome())
     size = fit(canvas, pen)
-    orbits.draw(pen, size, motion.sky)
+    orbits.draw(pen, size, motion.sky, camera, observer.looking)
   }
 }
 

@@ -1,0 +1,10 @@
+// The visitor's viewpoint. This file doesn't import the motion, so it has no way to change it.
+import ../rules/moons { Moon }
+import ../rules/viewpoint { Mode, Viewpoint }
+
+pub var looking = Viewpoint()
+
+pub fn stand_on(moon: Moon) { @looking.stand_on(moon) }
+pub fn watch(moon: Moon) { @looking.watch(moon) }
+pub fn set_mode(mode: Mode) { @looking.set_mode(mode) }
+pub fn widen_lane(is_wanted: Bool) { @looking.widens_lane = is_wanted }

@@ -1,0 +1,33 @@
+// Says what the sky is showing, and offers the options that go with it.
+import ../rules/camera
+import ../rules/viewpoint { Viewpoint }
+import ../state/motion
+import ../state/observer
+
+pub fn describe(looking: Viewpoint) -> Text {
+  home = looking.home
+    else return "From above, twelve moons go round in dull circles. Pick one, and look again."
+  match looking.mode {
+    :above => "From above, they're only circles again. Nothing has changed but your point of view."
+    :pinned => "The view is pinned to {home.title}, so the planet seems to circle it."
+    :turning => "The view is turning with {home.title}'s orbit."
+  }
+}
+
+pub view Caption() { <p class="caption">{describe(observer.looking)}</p> }
+
+pub view ViewOptions() {
+  live has_shared_lane = camera.shared_lane(motion.sky, observer.looking) is not none
+
+  if @has_shared_lane {
+    <label class="option">
+      <input
+        type="checkbox"
+        role="switch"
+        checked={observer.looking.widens_lane}
+        on.change={observer.widen_lane(checked)}
+      />
+      "Widen this lane 4×"
+    </label>
+  }
+}

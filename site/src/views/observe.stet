@@ -1,0 +1,38 @@
+// The panel in which the visitor chooses two moons.
+import ../rules/moons { Moon }
+import ../state/observer
+
+pub view Observe() {
+  <section class="step">
+    <h2>"Stand on a moon"</h2>
+    <MoonPicker verb="Stand on" chosen={observer.looking.home} on.pick={observer.stand_on(value)}/>
+  </section>
+  if observer.looking.home is some(home) {
+    <section class="step">
+      <h2>"Watch another"</h2>
+      <MoonPicker
+        verb="Watch"
+        chosen={observer.looking.partner}
+        except={home}
+        on.pick={observer.watch(value)}
+      />
+    </section>
+  }
+}
+
+view MoonPicker(verb: Str, chosen: Moon?, except: Moon? = none, on.pick: Moon) {
+  <div class="moons">
+    for moon in Moon.all {
+      <button
+        class="plain"
+        style.--moon={moon.color}
+        aria-label="{verb} {moon.title}"
+        aria-pressed={moon == chosen}
+        disabled={moon == except}
+        on.click={on.pick(moon)}
+      >
+        {moon.title}
+      </button>
+    }
+  </div>
+}
