@@ -93,3 +93,35 @@ h1 { margin: 0; font-size: 1.7rem; font-weight: 400; color: var(--gold) }
   border-color: var(--moon);
   background: color-mix(in srgb, var(--moon) 24%, transparent);
 }
+
+/* Naming a relationship, and the evidence for it. */
+
+.step p { margin: 0; line-height: 1.4 }
+.laps { color: var(--faint) }
+.laps b { color: var(--foreground); font-variant-numeric: tabular-nums }
+
+.segmented { background: #1a1f38 }
+.segmented > [aria-pressed="true"] { background: #39416b; color: white }
+
+.naming { display: grid; gap: .5rem }
+.naming .segmented { display: grid; grid-template-columns: repeat(3, 1fr); width: 100% }
+.proposal { display: flex; flex-wrap: wrap; align-items: center; gap: .45rem; min-height: 2.1rem }
+.proposal select { width: auto }
+
+.chart { display: grid; grid-template-columns: 3.7rem 1fr; gap: .35rem .4rem; margin: 0 }
+.chart svg { width: 100%; height: 5.25rem; overflow: visible; border-radius: .3rem; background: var(--night) }
+.chart :is(line, polyline) { fill: none; vector-effect: non-scaling-stroke }
+.chart line { stroke: var(--line) }
+.chart polyline { stroke: var(--faint); stroke-width: 1.6; stroke-linejoin: round }
+.chart.held polyline { stroke: var(--moon) }
+.chart figcaption { grid-column: 2; margin: 0; color: var(--faint); font-size: .8rem }
+
+.marks {
+  display: grid;
+  align-content: space-between;
+  justify-items: end;
+  color: var(--faint);
+  font-size: .68rem;
+  line-height: 1;
+  white-space: nowrap;
+}

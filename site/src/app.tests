@@ -1,5 +1,5 @@
 import test_tabs { BrowserTab, open_blank_tab, wait }
-import ./helpers { color_from_middle, day, open_page, text_of }
+import ./helpers { click_each, color_from_middle, day, open_page, text_of }
 
 with test_tabs
 
@@ -57,8 +57,7 @@ fn lanes_crossed(tab: BrowserTab, direction: Int) -> Int {
 
 test "from Jig, Reel's trail has two lanes on the far side, and a gap at Jig" {
   tab = open_page()
-  for button in ["Pause", "Stand on Jig", "Watch Reel"] { tab.click(button) }
-
+  click_each(tab, ["Pause", "Stand on Jig", "Watch Reel"])
   wait(3s)
   expect (lanes_crossed(tab, -1), lanes_crossed(tab, 1)) == (2, 0)
 }

@@ -8,6 +8,10 @@ pub fn open_page(browser: Str = "tab") -> BrowserTab {
   tab
 }
 
+pub fn click_each(tab: BrowserTab, buttons: [Str]) {
+  for button in buttons { tab.click(button) }
+}
+
 pub fn text_of(tab: BrowserTab, selector: Str) -> Text { tab.texts(css(selector)).join("|") }
 
 pub fn day(tab: BrowserTab) -> Int {

@@ -31,6 +31,7 @@ pub fn Sky.new() -> Sky {
   bodies = gravity.launch_all()
   trails = bodies.map(body => List.filled(trail_ticks, fix_near(body.position, 0.0)))
   var sky = Sky { bodies, trails }
+  sky.take_reading()
   sky.run(F64(record.days_kept))
   sky
 }
@@ -54,10 +55,12 @@ fn Sky.tick(edit self) {
     @trails[Int(moon)][@ticks % trail_ticks] = fix
   }
 
-  if @ticks % (ticks_per_day / readings_per_day) == 0 {
-    angles = Moon.all.map(moon => @steady_degrees(moon))
-    @record.add(angles)
-  }
+  if @ticks % (ticks_per_day / readings_per_day) == 0 { @take_reading() }
+}
+
+fn Sky.take_reading(edit self) {
+  angles = Moon.all.map(moon => @steady_degrees(moon))
+  @record.add(angles)
 }
 
 // Of all the angles that point at this position, it takes the nearest to `angle`.

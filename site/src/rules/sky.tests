@@ -8,7 +8,7 @@ test "the moons take the same path however the time is cut up" {
 
 test "the record holds the last 144 days, with no lap lost" {
   var sky = Sky()
-  sky.run(each(0.25, 200.0))
+  sky.run(each(0.0, 0.25, 200.0))
   readings = sky.record.between(:hora, :bolero)
   expect readings.size == 577
 

@@ -16,6 +16,7 @@ pub var speed = Speed.normal
 pub var is_playing = not is_unwelcome()
 
 pub live day = @sky.day()
+pub live record = @sky.record
 
 pub fn is_unwelcome() -> Bool { Window.matches_media("(prefers-reduced-motion: reduce)") }
 

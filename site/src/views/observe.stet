@@ -1,6 +1,8 @@
-// The panel in which the visitor chooses two moons.
+// The panel in which the visitor chooses two moons, and says what they do.
 import ../rules/moons { Moon }
 import ../state/observer
+import ./evidence { LapCount }
+import ./naming { Naming }
 
 pub view Observe() {
   <section class="step">
@@ -16,6 +18,13 @@ pub view Observe() {
         except={home}
         on.pick={observer.watch(value)}
       />
+    </section>
+  }
+  if observer.looking.pair() is some((home, partner)) {
+    <section class="step">
+      <h2>"Name what you see"</h2>
+      <LapCount home={home} partner={partner}/>
+      <Naming key="{home.name} {partner.name}" home={home} partner={partner}/>
     </section>
   }
 }
