@@ -125,3 +125,30 @@ h1 { margin: 0; font-size: 1.7rem; font-weight: 400; color: var(--gold) }
   line-height: 1;
   white-space: nowrap;
 }
+
+.verdict { display: flex; align-items: start; gap: .8rem }
+.verdict button { flex: none }
+.objection { color: #ffb4a2; font-size: .8rem }
+
+.outcome { outline: none }
+.aside { color: var(--faint) }
+
+.credit {
+  display: grid;
+  gap: .15rem;
+  padding: .6rem .8rem;
+  border: 1px solid #f0cf8e60;
+  border-radius: .5rem;
+  background: #f0cf8e12;
+}
+
+.credit small { display: flex; align-items: center; gap: .3rem; color: var(--gold) }
+.credit h3 { margin: 0; font-size: 1.4rem; font-weight: 400 }
+
+@media (prefers-reduced-motion: no-preference) {
+  .credit { animation: gleam .9s ease-out }
+}
+
+@keyframes gleam {
+  from { background: #f0cf8e70; box-shadow: 0 0 2rem #f0cf8e70 }
+}

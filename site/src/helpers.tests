@@ -12,6 +12,15 @@ pub fn click_each(tab: BrowserTab, buttons: [Str]) {
   for button in buttons { tab.click(button) }
 }
 
+pub fn log_rhythm(tab: BrowserTab, partner: Str, partner_laps: Int, home: Str, home_laps: Int) {
+  tab.click("Stand on {home}")
+  tab.click("Watch {partner}")
+  tab.click("Rhythm")
+  tab.type("{partner}'s laps", "{partner_laps}")
+  tab.type("{home}'s laps", "{home_laps}")
+  tab.click("Log it")
+}
+
 pub fn text_of(tab: BrowserTab, selector: Str) -> Text { tab.texts(css(selector)).join("|") }
 
 pub fn day(tab: BrowserTab) -> Int {

@@ -1,5 +1,5 @@
 import test_tabs { css }
-import ./helpers { click_each, open_page, text_of }
+import ./helpers { click_each, log_rhythm, open_page, text_of }
 
 with test_tabs
 
@@ -26,4 +26,46 @@ test "a half-made name doesn't carry over to another pair" {
   tab.type("Pavane's laps", "3")
   click_each(tab, ["Watch Samba", "Rhythm"])
   expect tab.value("Pavane's laps") == "1"
+}
+
+test "a rhythm is credited in lowest terms" {
+  tab = open_page()
+  log_rhythm(tab, "Polka", 6, "Bolero", 4)
+  expect text_of(tab, ".credit :is(small, h3, p:not(.aside))")
+    == "Logged on day 144|3:2 rhythm|Polka makes 3 laps to Bolero's 2."
+  log_rhythm(tab, "Tango", 2, "Bolero", 4)
+  expect tab.is_visible("1:2 rhythm") and tab.is_visible("Tango makes 1 lap to Bolero's 2.")
+}
+
+test "a rhythm is refused if it's the wrong way up, or only close" {
+  tab = open_page()
+  log_rhythm(tab, "Polka", 2, "Bolero", 3)
+  expect text_of(tab, ".objection").starts_with("That beat slips.")
+
+  // Bolero makes 1.294 laps to Hora's one, and 9:7 is 1.286.
+  log_rhythm(tab, "Bolero", 9, "Hora", 7)
+  expect text_of(tab, ".objection").starts_with("That beat slips.")
+}
+
+test "each wrong name gets its own reason, which goes when the name is changed" {
+  tab = open_page()
+  click_each(tab, ["Stand on Bolero", "Watch Conga", "Log it"])
+  expect text_of(tab, ".objection") == "Conga doesn't swing far enough there and back for that."
+  tab.click("Rhythm")
+  expect text_of(tab, ".objection") == ""
+  tab.click("Log it")
+  expect text_of(tab, ".objection").starts_with("Moons that go lap for lap")
+  click_each(tab, ["Tadpole", "Log it"])
+  expect text_of(tab, ".objection").starts_with("Conga keeps to the other side of Bolero.")
+  tab.type("Side", "behind")
+  tab.click("Log it")
+  expect tab.is_visible("Conga is trapped behind Bolero.")
+}
+
+test "a logged pair can't be logged again from its other moon, even after a reload" {
+  tab = open_page()
+  click_each(tab, ["Stand on Jig", "Watch Reel", "Log it"])
+  tab.reload()
+  click_each(tab, ["Stand on Reel", "Watch Jig"])
+  expect text_of(tab, ".credit h3") == "Horseshoe" and not tab.is_visible("Log it")
 }

@@ -1,8 +1,13 @@
 // The form in which the visitor names what a pair of moons is doing.
+import icons { Icon }
 import ../rules/bond { Bond, Side }
+import ../rules/logbook { Entry }
 import ../rules/moons { Moon }
 import ../rules/ratio { Laps, Ratio, most_laps }
 import ../rules/survey { Relationship }
+import ../rules/verdict { Doubt }
+import ../rules/words
+import ../state/discoveries
 import ./evidence { Chart }
 
 table Kind  | label: Str {
@@ -12,10 +17,36 @@ table Kind  | label: Str {
 }
 
 pub view Naming(home: Moon, partner: Moon) {
+  entry = discoveries.book.entry_for(home, partner)
+
+  // The form goes once the pair is logged, and this then takes the focus.
+  <div class="outcome" tabindex="-1">
+    if entry is some(logged) {
+      <Credit entry={logged}/>
+    } else {
+      <Proposal home={home} partner={partner}/>
+    }
+  </div>
+}
+
+view Credit(entry: Entry) {
+  <div class="naming">
+    <div class="credit">
+      <small><Icon name={icons.check}/>"Logged on day {entry.day.with_commas()}"</small>
+      <h3>{words.name(entry.relationship.bond)}</h3>
+      <p>{words.sentence(entry.relationship)}</p>
+      <p class="aside">{words.real_example(entry.relationship.bond)}</p>
+    </div>
+    <Chart subject={entry.relationship}/>
+  </div>
+}
+
+view Proposal(home: Moon, partner: Moon) {
   var kind = Kind.horseshoe
   var side = Side.ahead
   var partner_laps: Laps = 1
   var home_laps: Laps = 1
+  var refusal: (Bond, Doubt)? = none
 
   live bond: Bond = match @kind {
     :horseshoe => :horseshoe
@@ -25,7 +56,11 @@ pub view Naming(home: Moon, partner: Moon) {
 
   live proposed = Relationship { home, partner, bond: @bond }
 
-  <form class="naming">
+  fn submit() {
+    if discoveries.propose(@proposed) is :doubted(doubt) { @refusal = (@bond, doubt) }
+  }
+
+  <form class="naming" on.submit={submit()}>
     <div class="segmented" role="group" aria-label="Relationship">
       for choice in Kind.all {
         <button type="button" aria-pressed={choice == @kind} on.click={@kind = choice}>
@@ -39,8 +74,9 @@ pub view Naming(home: Moon, partner: Moon) {
         :tadpole => {
           "{partner.title} is trapped"
           <select aria-label="Side" value={edit @side}>
-            <option value="ahead">"ahead of"</option>
-            <option value="behind">"behind"</option>
+            for choice in Side.all {
+              <option value={choice.name}>{words.preposition(choice)}</option>
+            }
           </select>
           "{home.title}."
         }
@@ -53,6 +89,14 @@ pub view Naming(home: Moon, partner: Moon) {
       }
     </p>
     <Chart subject={@proposed}/>
+    <div class="verdict">
+      <button class="primary">"Log it"</button>
+      <p class="objection" role="status">
+        if @refusal is some((refused, doubt)) and refused == @bond {
+          {words.objection(@proposed, doubt)}
+        }
+      </p>
+    </div>
   </form>
 }
 
