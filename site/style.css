@@ -30,6 +30,7 @@ body { background: var(--night) }
   text-shadow: 0 0 8px var(--night), 0 0 3px var(--night);
 }
 
+h1, h2, h3 { font-family: var(--font-heading) }
 h1 { margin: 0; font-size: 1.7rem; font-weight: 400; color: var(--gold) }
 
 .stage > footer {
@@ -62,7 +63,7 @@ h1 { margin: 0; font-size: 1.7rem; font-weight: 400; color: var(--gold) }
 .leaf { flex: 1; display: grid; gap: .9rem; align-content: start; padding: .9rem 1.1rem; overflow-y: auto }
 
 .step { display: grid; gap: .5rem; counter-increment: step }
-.step h2 { margin: 0; font-size: 1.15rem; font-weight: 400 }
+.step h2 { margin: 0; font-size: 1.25rem; font-weight: 400 }
 .step h2::before { content: counter(step); margin-right: .55rem; color: var(--gold) }
 
 .moons { display: grid; grid-template-columns: repeat(4, 1fr); gap: .25rem }
@@ -152,3 +153,30 @@ h1 { margin: 0; font-size: 1.7rem; font-weight: 400; color: var(--gold) }
 @keyframes gleam {
   from { background: #f0cf8e70; box-shadow: 0 0 2rem #f0cf8e70 }
 }
+
+/* The logbook. */
+
+.desk [role="tablist"] { flex: none; padding: .35rem 1.1rem 0 }
+.tally { margin-left: .3rem; color: var(--gold); font-variant-numeric: tabular-nums }
+.leaf > p, .credit p { margin: 0 }
+.entries { display: grid; gap: .4rem; margin: 0; padding: 0; list-style: none }
+
+.plate {
+  display: grid;
+  grid-template-columns: 5.6rem 1fr;
+  align-items: center;
+  gap: .8rem;
+  width: 100%;
+  padding: .4rem .6rem;
+  border: 1px solid var(--line);
+  border-radius: .5rem;
+  background: #080a16;
+  text-align: start;
+  white-space: normal;
+}
+
+.plate:hover { border-color: var(--gold) }
+.plate > span { display: grid; gap: .1rem; line-height: 1.35 }
+.plate b { font: 400 1.25rem var(--font-heading) }
+.plate small { color: var(--gold) }
+.plate .figure { width: 100%; height: auto }

@@ -1,7 +1,11 @@
+import widgets/dialog
+import ./state/discoveries
 import ./views/caption { Caption, ViewOptions }
 import ./views/controls { ModeControls, TimeControls }
-import ./views/observe { Observe }
+import ./views/desk { Desk }
 import ./views/stage { Stage }
+
+claim before discoveries.erase() { dialog.confirm returned true }
 
 view Page() {
   <main class="observatory dark">
@@ -10,6 +14,7 @@ view Page() {
       <div class="window"><Stage/><ViewOptions/></div>
       <footer><ModeControls/><TimeControls/></footer>
     </section>
-    <aside class="desk"><div class="leaf"><Observe/></div></aside>
+    <Desk/>
+    <dialog.ConfirmDialog/>
   </main>
 }

@@ -41,9 +41,7 @@ pub fn draw(pen: Pen, size: Vector, sky: Sky, camera: Camera, viewpoint: Viewpoi
   for moon in Moon.all { scene.draw_moon(pen, moon) }
 }
 
-fn Scene.on_screen(self, point: Vector) -> Vector {
-  @middle + Vector { x: point.x, y: -point.y } * @scale
-}
+fn Scene.on_screen(self, point: Vector) -> Vector { @middle + point.flipped() * @scale }
 
 fn Scene.place(self, moon: Moon, age: Int) -> Vector {
   @on_screen(@camera.place(@sky.seen(moon, age), @frames[age]))

@@ -30,6 +30,12 @@ pub fn Viewpoint.watch(edit self, moon: Moon) {
   @partner = if @partner == moon { none } else { moon }
 }
 
+pub fn Viewpoint.visit(edit self, home: Moon, partner: Moon) {
+  @mode = :turning
+  @home = home
+  @partner = if partner == home { none } else { partner }
+}
+
 pub fn Viewpoint.set_mode(edit self, mode: Mode) {
   if @home is not none { @mode = mode }
 }

@@ -8,6 +8,12 @@ live saved = storage.slot("logbook", Logbook())
 
 pub live book = @saved.value
 
+// This is only for counts and hints. A name is always judged by the record as it is at the time.
+pub var findable = survey.relationships_in(motion.record)
+pub live missing = @book.missing(@findable)
+
+pub fn erase() { @saved.set(Logbook()) }
+
 pub fn propose(relationship: Relationship) -> Outcome {
   (record, day) = (motion.record, motion.day)
   @saved.change(latest => latest.propose(relationship, record, day))

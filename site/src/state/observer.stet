@@ -6,5 +6,6 @@ pub var looking = Viewpoint()
 
 pub fn stand_on(moon: Moon) { @looking.stand_on(moon) }
 pub fn watch(moon: Moon) { @looking.watch(moon) }
+pub fn visit(home: Moon, partner: Moon) { @looking.visit(home, partner) }
 pub fn set_mode(mode: Mode) { @looking.set_mode(mode) }
 pub fn widen_lane(is_wanted: Bool) { @looking.widens_lane = is_wanted }

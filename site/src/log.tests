@@ -1,0 +1,54 @@
+import test_tabs { BrowserTab, css }
+import ./helpers { click_each, log_rhythm, open_page, text_of }
+
+with test_tabs
+
+fn entries(tab: BrowserTab) -> Text {
+  tab.click(css(".tally"))
+  text_of(tab, ".entries span > span")
+}
+
+test "the logbook lists what's been credited, newest first, and can show it again" {
+  tab = open_page()
+  expect entries(tab) == "" and text_of(tab, ".tally") == "0 of 17"
+  click_each(tab, ["Observe", "Stand on Jig", "Watch Reel"])
+  tab.double_click("Log it")
+  log_rhythm(tab, "Waltz", 5, "Pavane", 3)
+  log_rhythm(tab, "Minuet", 5, "Pavane", 3)
+  expect text_of(tab, ".tally") == "2 of 17"
+  expect entries(tab)
+    == "Minuet makes 5 laps to Pavane's 3.|Reel trades lanes with Jig each time that they meet."
+
+  tab.click(css(".entries button", showing: "Horseshoe"))
+  expect text_of(tab, ".moons [aria-pressed=true]") == "Jig|Reel"
+}
+
+test "two tabs that log at once keep each other's entries, and don't repeat a pair" {
+  (first, second) = (open_page(browser: "one"), open_page(browser: "other"))
+  log_rhythm(first, "Samba", 2, "Pavane", 1)
+  click_each(first, ["Stand on Jig", "Watch Reel", "Log it"])
+
+  // The second tab's storage changes under it, before it has heard.
+  click_each(second, ["Stand on Reel", "Watch Jig"])
+  second.store(:local, "logbook", first.stored(:local, "logbook"), is_heard: false)
+  second.click("Log it")
+  expect entries(second) == entries(first) and text_of(second, ".tally") == "2 of 17"
+}
+
+test "the logbook is erased only if the visitor confirms it" {
+  tab = open_page()
+  click_each(tab, ["Stand on Jig", "Watch Reel", "Log it", css(".tally")])
+  click_each(tab, ["Start a new logbook", "Cancel"])
+  expect text_of(tab, ".tally") == "1 of 17"
+  click_each(tab, ["Start a new logbook", "Erase"])
+  tab.reload()
+  expect text_of(tab, ".tally") == "0 of 17"
+}
+
+test "a damaged logbook gives way to a new one" {
+  tab = open_page()
+  tab.store(:local, "logbook", "[oops")
+  tab.reload()
+  click_each(tab, ["Stand on Jig", "Watch Reel", "Log it"])
+  expect text_of(tab, ".tally") == "1 of 17"
+}

@@ -1,0 +1,45 @@
+// The panel beside the sky.
+import widgets/tabs
+import ../state/discoveries
+import ../state/observer
+import ./log { LogPages }
+import ./observe { Observe }
+
+type Leaf = observe | logbook
+
+pub view Desk() {
+  var leaf = Leaf.observe
+
+  <aside class="desk">
+    <tabs.Tabs
+      id="desk"
+      aria-label="Desk"
+      items={Leaf.all}
+      selected={@leaf}
+      on.select={@leaf = value}
+    >
+      view label(item) {
+        match item {
+          :observe => "Observe"
+          :logbook => {
+            "Logbook "
+            <span class="tally">
+              "{discoveries.book.entries.size} of {discoveries.findable.size}"
+            </span>
+          }
+        }
+      }
+    </tabs.Tabs>
+    <tabs.Panel id="desk" class="leaf">
+      match @leaf {
+        :observe => <Observe/>
+        :logbook => <LogPages
+          on.visit={
+            observer.visit(value.home, value.partner)
+            @leaf = :observe
+          }
+        />
+      }
+    </tabs.Panel>
+  </aside>
+}

@@ -1,0 +1,53 @@
+// The logbook's pages.
+import widgets/dialog
+import ../rules/logbook { Entry }
+import ../rules/survey { Relationship }
+import ../rules/words
+import ../state/discoveries
+import ./figure { Figure }
+
+pub view LogPages(on.visit: Relationship) {
+  if discoveries.book.entries.is_empty() {
+    <p class="aside">
+      "Nothing is logged yet. Stand on a moon, watch another, and name what you see."
+    </p>
+    return
+  }
+
+  if discoveries.missing.is_empty() {
+    <div class="credit">
+      <h3>"The dance card is full"</h3>
+      <p>"You've found every relationship in the system. Only Hora dances alone."</p>
+    </div>
+  }
+  <ol class="entries">
+    for entry in discoveries.book.entries.reversed()
+        key "{entry.relationship.home.name} {entry.relationship.partner.name}" {
+      <li><EntryCard entry={entry} on.visit={on.visit(entry.relationship)}/></li>
+    }
+  </ol>
+  <button class="ghost small" on.click={ask_to_erase()}>"Start a new logbook"</button>
+}
+
+view EntryCard(entry: Entry, on.visit) {
+  <button class="plain plate" on.click={on.visit()}>
+    <Figure a={entry.relationship.home} b={entry.relationship.partner}/>
+    <span>
+      <b>{words.name(entry.relationship.bond)}</b>
+      <span>{words.sentence(entry.relationship)}</span>
+      <small>"Day {entry.day.with_commas()} · See it again"</small>
+    </span>
+  </button>
+}
+
+action ask_to_erase() {
+  skip if running
+
+  if await dialog.confirm(
+    "Erase everything in your logbook?",
+    accept: "Erase",
+    is_destructive: true,
+  ) {
+    discoveries.erase()
+  }
+}
