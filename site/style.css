@@ -48,6 +48,16 @@ h1 { margin: 0; font-size: 1.7rem; font-weight: 400; color: var(--gold) }
 .caption { margin: .3rem 0 0; color: var(--faint); line-height: 1.4 }
 .option { position: absolute; inset: auto auto .9rem 1.4rem; color: var(--faint) }
 
+.range {
+  position: absolute;
+  inset: auto 1rem 3.4rem;
+  margin: 0;
+  font: 1.3rem/1.15 var(--font-heading);
+  font-variant-numeric: lining-nums tabular-nums;
+  text-align: center;
+  pointer-events: none;
+}
+
 /* The desk beside it. */
 
 .desk {

@@ -1,5 +1,6 @@
-import test_tabs { BrowserTab, open_blank_tab, wait }
+import test_tabs { BrowserTab, becomes_true, open_blank_tab, wait }
 import ./helpers { click_each, color_from_middle, day, open_page, text_of }
+import ./rules/moons { Moon }
 
 with test_tabs
 
@@ -60,4 +61,49 @@ test "from Jig, Reel's trail has two lanes on the far side, and a gap at Jig" {
   click_each(tab, ["Pause", "Stand on Jig", "Watch Reel"])
   wait(3s)
   expect (lanes_crossed(tab, -1), lanes_crossed(tab, 1)) == (2, 0)
+}
+
+fn kilometers(tab: BrowserTab) -> Int {
+  text_of(tab, ".range").words().list()[2].replace(",", "").to_int()
+    else panic("no distance is shown")
+}
+
+test "from Jig's surface, Reel approaches, stops short and retreats" {
+  tab = open_page()
+  click_each(tab, ["Stand on Jig", "Watch Reel", "Surface", "3×"])
+  wait(1s)
+  expect text_of(tab, ".range").ends_with("km away and approaching.")
+  expect becomes_true(5s, () => text_of(tab, ".range").ends_with("km away and retreating."))
+
+  // They turn back 19.5 degrees apart on an orbit of 190,000 km, and a frame may come a little
+  // late.
+  expect 64_000 <= kilometers(tab) <= 80_000
+  tab.click("Walk to the far side")
+  expect text_of(tab, ".range").contains("below the horizon")
+}
+
+// Where every moon is, as measured from Hora.
+fn distances(tab: BrowserTab) -> List<Text> {
+  click_each(tab, ["Stand on Hora", "Surface"])
+  Moon.all.filter(moon => moon != :hora).map(moon => {
+    tab.click("Watch {moon.title}")
+    text_of(tab, ".day, .range, .laps")
+  })
+}
+
+test "a visitor who keeps changing the view sees the same motion as one who sits still" {
+  set_time_limit(120s)
+  (restless, still) = (open_page(browser: "restless"), open_page(browser: "still"))
+  for button in [
+    "Stand on Jig", "Widen this lane 4×", "Watch Waltz", "Pinned", "Stand on Tango", "Surface",
+    "Above",
+  ] {
+    restless.click(button)
+    wait(500ms)
+  }
+
+  restless.click("Pause")
+  still.click("Pause")
+  expect day(still) == 147
+  expect distances(restless) == distances(still)
 }

@@ -51,8 +51,8 @@ pub fn glow(pen: Pen, center: Vector, radius: F64, color: Str) {
   pen.fill()
 }
 
-// Makes a disc look round, by darkening its edge and the half that faces away from the sun.
-pub fn shade_globe(pen: Pen, center: Vector, radius: F64, sun: Sunlight) {
+// Makes a disc look round.
+pub fn darken_edge(pen: Pen, center: Vector, radius: F64) {
   edge = pen.create_radial_gradient(center.x, center.y, 0, center.x, center.y, radius)
   edge.add_color_stop(0.3, "#140e1800")
   edge.add_color_stop(0.8, "#140e1830")
@@ -60,12 +60,15 @@ pub fn shade_globe(pen: Pen, center: Vector, radius: F64, sun: Sunlight) {
   circle(pen, center, radius)
   pen.fill_style = edge
   pen.fill()
+}
 
+pub fn darken_night(pen: Pen, center: Vector, radius: F64, sun: Sunlight) {
   (noon, midnight) =
     (center + Vector.polar(radius, sun.angle), center - Vector.polar(radius, sun.angle))
   dusk = pen.create_linear_gradient(noon.x, noon.y, midnight.x, midnight.y)
   dusk.add_color_stop(0.3, "rgb(8 10 24 / 0)")
   dusk.add_color_stop(0.7, "rgb(8 10 24 / {(0.8 * sun.strength).to_fixed(3)})")
+  circle(pen, center, radius)
   pen.fill_style = dusk
   pen.fill()
 }

@@ -1,7 +1,8 @@
 // The ringed planet.
 import browser
+import math { pi }
 import ../rules/vector { Vector }
-import ./pen { Pen, Sunlight, circle, glow, shade_globe, outline }
+import ./pen { Pen, Sunlight, circle, darken_edge, darken_night, glow, outline }
 
 // A ring's edges are measured in radii of the planet.
 data Ring { inner: F64, outer: F64, color: Literal }
@@ -35,7 +36,8 @@ pub fn draw_from_above(pen: Pen, center: Vector, radius: F64, sun: Sunlight) {
   circle(pen, center, radius)
   pen.fill_style = clouds
   pen.fill()
-  shade_globe(pen, center, radius, sun)
+  darken_edge(pen, center, radius)
+  darken_night(pen, center, radius, sun)
 }
 
 fn latitude(band: Int) -> F64 { (90.0 * F64(band) / F64(bands.size - 1)).to_radians() }
@@ -49,5 +51,37 @@ fn cast_shadow(pen: Pen, center: Vector, radius: F64, sun: Sunlight) {
   pen.global_alpha = 0.8 * sun.strength
   pen.fill_style = "#11152e"
   pen.fill_rect(-2.0 * radius, -radius, 2.0 * radius, 2.0 * radius)
+  pen.restore()
+}
+
+// From a moon the rings would be edge on, and too thin to see, so they're tipped a little.
+// `shade` paints the globe's night, which has to go under the near half of the rings.
+pub fn draw_from_the_side(pen: Pen, center: Vector, radius: F64, shade: fn()) {
+  glow(pen, center, radius * 2.2, "#e8c890")
+  draw_half_rings(pen, center, radius, pi)
+  clouds = pen.create_linear_gradient(0, center.y - radius, 0, center.y + radius)
+  for i, color in bands {
+    clouds.add_color_stop(0.5 - latitude(i).sin() / 2.0, color)
+    clouds.add_color_stop(0.5 + latitude(i).sin() / 2.0, color)
+  }
+
+  circle(pen, center, radius)
+  pen.fill_style = clouds
+  pen.fill()
+  darken_edge(pen, center, radius)
+  shade()
+  draw_half_rings(pen, center, radius, 0.0)
+}
+
+fn draw_half_rings(pen: Pen, center: Vector, radius: F64, from_angle: F64) {
+  pen.save()
+  pen.translate(center.x, center.y)
+  pen.scale(1, 0.11)
+  for ring in rings {
+    pen.begin_path()
+    pen.arc(0, 0, radius * (ring.inner + ring.outer) / 2.0, from_angle, from_angle + pi)
+    outline(pen, ring.color, radius * (ring.outer - ring.inner))
+  }
+
   pen.restore()
 }

@@ -47,7 +47,7 @@ pub fn Camera.follow(
   is_instant: Bool = false,
 ) {
   share = if is_instant { 1.0 } else { 1.0 - (-easing_rate * seconds).exp() }
-  turned_with = if viewpoint.mode == :turning { viewpoint.home } else { none }
+  turned_with = if viewpoint.mode is :turning | :surface { viewpoint.home } else { none }
   centered_on = if viewpoint.mode == :pinned { viewpoint.home } else { none }
   for moon in Moon.all {
     fade(edit @turning[Int(moon)], turned_with == moon, share)
@@ -96,7 +96,7 @@ fn reach_for(sky: Sky, viewpoint: Viewpoint) -> F64 {
   match viewpoint.mode {
     :above => whole_system
     :pinned => own + other
-    :turning => min(max(own, other) * 1.22, whole_system)
+    :turning | :surface => min(max(own, other) * 1.22, whole_system)
   }
 }
 

@@ -1,16 +1,19 @@
 // Where the visitor is looking from, and at what.
+import ./horizon { Face }
 import ./moons { Moon }
 
 pub table Mode | label: Str {
   above        | "Above"
   pinned       | "Pinned"
   turning      | "Turning"
+  surface      | "Surface"
 }
 
 pub type Viewpoint {
   pub readonly mode: Mode = :above,
   pub readonly home: Moon? = none,
   pub readonly partner: Moon? = none,
+  pub face: Face = :near,
   pub widens_lane: Bool = true,
 }
   claim if @home is none { @mode == :above and @partner is none } else { @partner != @home }

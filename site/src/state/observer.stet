@@ -1,4 +1,5 @@
 // The visitor's viewpoint. This file doesn't import the motion, so it has no way to change it.
+import ../rules/horizon { Face }
 import ../rules/moons { Moon }
 import ../rules/viewpoint { Mode, Viewpoint }
 
@@ -8,4 +9,5 @@ pub fn stand_on(moon: Moon) { @looking.stand_on(moon) }
 pub fn watch(moon: Moon) { @looking.watch(moon) }
 pub fn visit(home: Moon, partner: Moon) { @looking.visit(home, partner) }
 pub fn set_mode(mode: Mode) { @looking.set_mode(mode) }
+pub fn walk_to(face: Face) { @looking.face = face }
 pub fn widen_lane(is_wanted: Bool) { @looking.widens_lane = is_wanted }

@@ -1,5 +1,6 @@
 // Says what the sky is showing, and offers the options that go with it.
 import ../rules/camera
+import ../rules/horizon
 import ../rules/viewpoint { Viewpoint }
 import ../state/motion
 import ../state/observer
@@ -11,6 +12,9 @@ pub fn describe(looking: Viewpoint) -> Text {
     :above => "From above, they're only circles again. Nothing has changed but your point of view."
     :pinned => "The view is pinned to {home.title}, so the planet seems to circle it."
     :turning => "The view is turning with {home.title}'s orbit."
+    :surface if looking.face == :near =>
+      "You're on {home.title}, where the planet is always overhead."
+    :surface => "You're on the far side of {home.title}, where the planet never rises."
   }
 }
 
@@ -19,6 +23,7 @@ pub view Caption() { <p class="caption">{describe(observer.looking)}</p> }
 pub view ViewOptions() {
   live has_shared_lane = camera.shared_lane(motion.sky, observer.looking) is not none
 
+  if observer.looking.mode == :surface { <SurfaceOptions/> }
   if @has_shared_lane {
     <label class="option">
       <input
@@ -30,4 +35,19 @@ pub view ViewOptions() {
       "Widen this lane 4×"
     </label>
   }
+}
+
+view SurfaceOptions() {
+  if observer.looking.pair() is some((home, partner)) {
+    <p class="range">{horizon.report(motion.sky, home, observer.looking.face, partner)}</p>
+  }
+  <label class="option">
+    <input
+      type="checkbox"
+      role="switch"
+      checked={observer.looking.face == :far}
+      on.change={observer.walk_to(if checked { :far } else { :near })}
+    />
+    "Walk to the far side"
+  </label>
 }

@@ -2,6 +2,7 @@
 import browser
 import ../draw/orbits
 import ../draw/pen { Pen }
+import ../draw/surface
 import ../rules/camera { Camera }
 import ../rules/vector { Vector }
 import ../state/motion
@@ -26,7 +27,11 @@ fn animate(canvas: HTMLCanvasElement) {
     last_frame = now
     camera.follow(motion.sky, observer.looking, seconds, is_instant: motion.is_unwelcome())
     size = fit(canvas, pen)
-    orbits.draw(pen, size, motion.sky, camera, observer.looking)
+    if observer.looking.mode == :surface {
+      surface.draw(pen, size, motion.sky, observer.looking, camera.spin)
+    } else {
+      orbits.draw(pen, size, motion.sky, camera, observer.looking)
+    }
   }
 }
 
