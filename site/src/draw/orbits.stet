@@ -3,6 +3,7 @@ import browser
 import math { tau }
 import ../rules/camera { Camera, Frame }
 import ../rules/moons { Moon, planet_radius }
+import ../rules/picking { Target }
 import ../rules/sky { Sky, trail_ticks }
 import ../rules/vector { Vector }
 import ../rules/viewpoint { Viewpoint }
@@ -24,7 +25,13 @@ data Scene {
   scale: F64,
 }
 
-pub fn draw(pen: Pen, size: Vector, sky: Sky, camera: Camera, viewpoint: Viewpoint) {
+pub fn draw(
+  pen: Pen,
+  size: Vector,
+  sky: Sky,
+  camera: Camera,
+  viewpoint: Viewpoint,
+) -> List<Target> {
   scale = 0.47 * min(size.x, size.y) / camera.reach
   scene = Scene { sky, camera, viewpoint, frames: camera.frames(sky), middle: size / 2.0, scale }
   sun = Sunlight { angle: camera.heading - sun_angle, strength: shadow_strength(camera.spin) }
@@ -36,9 +43,16 @@ pub fn draw(pen: Pen, size: Vector, sky: Sky, camera: Camera, viewpoint: Viewpoi
   }
 
   planet.draw_from_above(pen, center, planet_radius * camera.planet_scale() * scale, sun)
-  for moon in Moon.all { scene.draw_trail(pen, moon) }
+  targets = Moon.all.map(moon => Target {
+    moon,
+    at: scene.place(moon, 0),
+    radius: min(2.0 + moon.radius * scale * 0.6, 11.0),
+    trail: scene.draw_trail(pen, moon),
+  })
 
-  for moon in Moon.all { scene.draw_moon(pen, moon) }
+  for target in targets { scene.draw_moon(pen, target.moon, target.at, target.radius) }
+
+  targets
 }
 
 fn Scene.on_screen(self, point: Vector) -> Vector { @middle + point.flipped() * @scale }
@@ -70,7 +84,8 @@ fn Scene.trace(self, moon: Moon, length: F64) -> (List<Vector>, Int) {
   (points, trail_ticks - 1)
 }
 
-fn Scene.draw_trail(self, pen: Pen, moon: Moon) {
+// Returns the points that it drew through.
+fn Scene.draw_trail(self, pen: Pen, moon: Moon) -> List<Vector> {
   riding = @camera.riding()
   (nearest, farthest) = @sky.lane(moon)
   lap = tau * @scale * (nearest + farthest) / 2.0
@@ -78,7 +93,7 @@ fn Scene.draw_trail(self, pen: Pen, moon: Moon) {
     (points, _) = @trace(moon, lap * (0.95 + 24.0 * riding))
     stroke_fading(pen, points, moon.color, 7.0, 0.1)
     stroke_fading(pen, points, moon.color, 1.9, 1.0)
-    return
+    return points
   }
 
   // As in a long exposure, a moon that lingers leaves a brighter line than one that rushes by.
@@ -86,6 +101,7 @@ fn Scene.draw_trail(self, pen: Pen, moon: Moon) {
   laps_made = (@sky.now(moon).angle - @sky.seen(moon, age).angle) / tau
   exposure = 0.7 * (1.0 - riding) + (0.02 * laps_made * laps_made).clamp(0.16, 0.9) * riding
   stroke_fading(pen, points, moon.color, 1.3, exposure * @emphasis(moon))
+  points
 }
 
 // While a pair is being watched, the other moons step back.
@@ -103,9 +119,7 @@ fn stroke_fading(pen: Pen, points: [Vector], color: Str, width: F64, opacity: F6
   pen.global_alpha = 1
 }
 
-fn Scene.draw_moon(self, pen: Pen, moon: Moon) {
-  at = @place(moon, 0)
-  radius = min(2.0 + moon.radius * @scale * 0.6, 11.0)
+fn Scene.draw_moon(self, pen: Pen, moon: Moon, at: Vector, radius: F64) {
   pen.global_alpha = @emphasis(moon).sqrt()
   glow(pen, at, radius * 3.5, moon.color)
   disc(pen, at, radius, moon.color)

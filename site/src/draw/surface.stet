@@ -3,6 +3,7 @@ import browser
 import math { pi, tau }
 import ../rules/horizon { Face, Sighting }
 import ../rules/moons { Moon, planet_radius }
+import ../rules/picking { Target }
 import ../rules/sky { Sky, trail_ticks }
 import ../rules/vector { Vector }
 import ../rules/viewpoint { Viewpoint }
@@ -19,8 +20,8 @@ const ghost_count = 26
 // moons' path is from it.
 data Scene { sky: read Sky, home: Moon, face: Face, pole: Vector, arch: F64, sun: F64, shadow: F64 }
 
-pub fn draw(pen: Pen, size: Vector, sky: Sky, viewpoint: Viewpoint, spin: F64) {
-  home = viewpoint.home else return
+pub fn draw(pen: Pen, size: Vector, sky: Sky, viewpoint: Viewpoint, spin: F64) -> List<Target> {
+  home = viewpoint.home else return []
   face = viewpoint.face
   heading = horizon.heading(sky.now(home), face)
   pole = Vector { x: size.x / 2.0, y: max(size.y * 0.5, min(size.y * 0.8, size.y - 105.0)) }
@@ -44,6 +45,14 @@ pub fn draw(pen: Pen, size: Vector, sky: Sky, viewpoint: Viewpoint, spin: F64) {
   ahead = Vector { x: if face == :near { arch } else { -arch } }
   label(pen, "ahead", pole + ahead + Vector { y: 24.0 }, "#c4c9da")
   label(pen, "behind", pole - ahead + Vector { y: 24.0 }, "#c4c9da")
+  scene.targets()
+}
+
+fn Scene.targets(self) -> List<Target> {
+  Moon.all.filter(moon => moon != @home and @sight(moon).is_up()).map(moon => {
+    Sighting { angle, distance } = @sight(moon)
+    Target { moon, at: @place(angle), radius: @pixels(moon.radius, distance) }
+  })
 }
 
 fn Scene.sight(self, moon: Moon, age: Int = 0) -> Sighting {

@@ -57,7 +57,7 @@ pub fn Camera.follow(
   lane = if viewpoint.widens_lane { shared_lane(sky, viewpoint) } else { none }
   fade(edit @widening, lane is not none, share)
   if lane is some(radius) { ease(edit @lane_radius, radius, share) }
-  ease(edit @reach, reach_for(sky, viewpoint), share)
+  ease(edit @reach, reach_for(sky, viewpoint) / viewpoint.zoom, share)
 
   turned = @turn_with(sky, turned_with, share)
   @heading += turned

@@ -2,6 +2,9 @@
 import ./horizon { Face }
 import ./moons { Moon }
 
+pub const least_zoom = 0.25
+pub const most_zoom = 4.0
+
 pub table Mode | label: Str {
   above        | "Above"
   pinned       | "Pinned"
@@ -13,6 +16,8 @@ pub type Viewpoint {
   pub readonly mode: Mode = :above,
   pub readonly home: Moon? = none,
   pub readonly partner: Moon? = none,
+  // At 1, the view just fits the chosen moons. Choosing others goes back to that.
+  pub readonly zoom: F64 = 1.0,
   pub face: Face = :near,
   pub widens_lane: Bool = true,
 }
@@ -24,6 +29,7 @@ pub fn Viewpoint.new() -> Viewpoint { Viewpoint {} }
 pub fn Viewpoint.stand_on(edit self, moon: Moon) {
   if @partner == moon { @partner = @home }
   @home = moon
+  @fit()
   if @mode == :above { @mode = :turning }
 }
 
@@ -31,16 +37,25 @@ pub fn Viewpoint.stand_on(edit self, moon: Moon) {
 pub fn Viewpoint.watch(edit self, moon: Moon) {
   if @home is none or @home == moon { return }
   @partner = if @partner == moon { none } else { moon }
+  @fit()
 }
 
 pub fn Viewpoint.visit(edit self, home: Moon, partner: Moon) {
   @mode = :turning
   @home = home
   @partner = if partner == home { none } else { partner }
+  @fit()
 }
 
 pub fn Viewpoint.set_mode(edit self, mode: Mode) {
   if @home is not none { @mode = mode }
+  @fit()
+}
+
+pub fn Viewpoint.fit(edit self) { @zoom = 1.0 }
+
+pub fn Viewpoint.zoom_by(edit self, factor: F64) {
+  @zoom = (@zoom * factor).clamp(least_zoom, most_zoom)
 }
 
 pub fn Viewpoint.pair(self) -> (Moon, Moon)? { (try @home, try @partner) }

@@ -1,21 +1,54 @@
 // The canvas, and the loop that paints it.
 import browser
+import extra/gestures
+import extra/zoomable/buttons
 import ../draw/orbits
 import ../draw/pen { Pen }
 import ../draw/surface
 import ../rules/camera { Camera }
+import ../rules/picking { Target, moon_at }
 import ../rules/vector { Vector }
+import ../rules/viewpoint { least_zoom, most_zoom }
 import ../state/motion
 import ../state/observer
 import ./caption
 
+// What the latest frame drew.
+var targets: List<Target> = []
+
 pub view Stage() {
+  var pointers = gestures.Pointers.new()
+  var is_over_moon = false
+
+  fn move(event: PointerEvent) {
+    @is_over_moon = moon_at(@targets, Vector { x: event.x, y: event.y }) is not none
+    if @pointers.move(event) is some(pinch) { observer.zoom_by(pinch.scale) }
+  }
+
+  fn lift(event: PointerEvent) {
+    if not @pointers.lift(event) { return }
+    observer.tap(moon_at(@targets, Vector { x: event.x, y: event.y }) else return)
+  }
+
   <canvas
     id="sky"
     role="img"
     aria-label={caption.describe(observer.looking)}
     on.mount={await animate(element)}
+    class.over-moon={@is_over_moon}
+    on.pointerdown={if event.button == 0 { @pointers.press(event) }}
+    on.pointermove={move(event)}
+    on.pointerup={lift(event)}
+    on.pointercancel={@pointers.cancel(event)}
+    on.wheel.prevent={observer.zoom_by(gestures.wheel(event, always_zooms: true).scale)}
   ></canvas>
+  if observer.looking.mode != :surface {
+    <buttons.Buttons
+      can_zoom_in={observer.looking.zoom < most_zoom}
+      can_zoom_out={observer.looking.zoom > least_zoom}
+      on.zoom={if value == 0.0 { observer.fit() } else { observer.zoom_by(value) }}
+    />
+  }
 }
 
 fn animate(canvas: HTMLCanvasElement) {
@@ -27,7 +60,7 @@ fn animate(canvas: HTMLCanvasElement) {
     last_frame = now
     camera.follow(motion.sky, observer.looking, seconds, is_instant: motion.is_unwelcome())
     size = fit(canvas, pen)
-    if observer.looking.mode == :surface {
+    @targets = if observer.looking.mode == :surface {
       surface.draw(pen, size, motion.sky, observer.looking, camera.spin)
     } else {
       orbits.draw(pen, size, motion.sky, camera, observer.looking)

@@ -1,0 +1,50 @@
+import test_tabs { BrowserTab, css, wait }
+import ./helpers { click_each, color_from_middle, open_page, text_of }
+
+with test_tabs
+
+fn click_sky(tab: BrowserTab, right: F64, down: F64) {
+  box = tab.bounding_box(css("#sky"))
+  tab.point_at(css("#sky"), box.width / 2.0 + right, box.height / 2.0 + down)
+  tab.pointer_down()
+  tab.pointer_up()
+}
+
+fn chosen(tab: BrowserTab) -> Text { text_of(tab, ".moons [aria-pressed=true]") }
+
+test "a click on an orbit stands on its moon, and a click on a figure watches its moon" {
+  tab = open_page()
+  tab.click("Pause")
+  wait(1s)
+  click_sky(tab, 420.0, -300.0)
+  expect chosen(tab) == ""
+  click_sky(tab, 0.0, 327.0)
+  expect chosen(tab) == "Pavane"
+
+  // The petal that points straight away from Pavane is Minuet's.
+  wait(3s)
+  click_sky(tab, 0.0, -305.0)
+  expect chosen(tab) == "Pavane|Minuet"
+}
+
+test "a touch that's interrupted picks nothing, and the next one works" {
+  tab = open_page()
+  tab.click("Pause")
+  wait(1s)
+  tab.finger_down(css("#sky"), 448.0, 701.0)
+  tab.cancel_touch()
+  expect chosen(tab) == ""
+  tab.finger_down(css("#sky"), 448.0, 701.0)
+  tab.finger_up()
+  expect chosen(tab) == "Pavane"
+}
+
+test "zooming out halves the picture, until another moon is chosen" {
+  tab = open_page()
+  click_each(tab, ["Pause", "Stand on Pavane", "Zoom out"])
+  wait(3s)
+  expect color_from_middle(tab, 0, 163) == "#a3a8ff"
+  tab.click("Watch Samba")
+  wait(3s)
+  expect color_from_middle(tab, 0, 327) == "#a3a8ff"
+}

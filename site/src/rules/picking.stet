@@ -1,0 +1,44 @@
+// Finds the moon that a tap was meant for.
+import ./moons { Moon }
+import ./vector { Vector }
+
+const moon_slack_pixels = 18.0
+const trail_slack_pixels = 12.0
+
+// Where a moon and its trail were drawn.
+pub data Target { moon: Moon, at: Vector, radius: F64, trail: List<Vector> = [] }
+
+// A moving moon is hard to hit, so its trail counts too, unless the tap is on another moon.
+pub fn moon_at(targets: [Target], tap: Vector) -> Moon? {
+  nearest(targets, moon_slack_pixels, target => (target.at - tap).length() - target.radius)
+    else nearest(targets, trail_slack_pixels, target => distance_to(target.trail, tap))
+}
+
+fn distance_to(trail: [Vector], tap: Vector) -> F64 {
+  trail.map(point => (point - tap).length()).min() else F64.infinity()
+}
+
+fn nearest(targets: [Target], limit: F64, distance: fn(Target) -> F64) -> Moon? {
+  var found: Moon? = none, least = limit
+  for target in targets {
+    pixels = distance(target)
+    if pixels < least { (found, least) = (target.moon, pixels) }
+  }
+
+  found
+}
+
+test "a moon comes before a trail, and empty sky picks nothing" {
+  targets = [
+    Target {
+      moon: :jig,
+      at: Vector {},
+      radius: 5.0,
+      trail: [Vector { x: 100.0 }, Vector { x: 200.0 }],
+    },
+    Target { moon: :reel, at: Vector { x: 215.0 }, radius: 5.0 },
+  ]
+  expect moon_at(targets, Vector { x: 105.0 }) == :jig
+  expect moon_at(targets, Vector { x: 200.0 }) == :reel
+  expect moon_at(targets, Vector { x: 50.0 }) is none
+}
