@@ -190,3 +190,22 @@ h1 { margin: 0; font-size: 1.7rem; font-weight: 400; color: var(--gold) }
 .plate b { font: 400 1.25rem var(--font-heading) }
 .plate small { color: var(--gold) }
 .plate .figure { width: 100%; height: auto }
+
+/* Hints. */
+
+.guide { display: grid; gap: .4rem }
+.guide h2 { margin: 0; color: var(--faint); font-size: 1.1rem; font-weight: 400; font-style: italic }
+.leads { display: flex; flex-wrap: wrap; justify-content: space-between; gap: 0 .5rem; color: var(--faint) }
+.leads, .leads button { font-size: .8rem }
+.caption button { pointer-events: auto }
+
+.moons .logged::before {
+  width: .4rem;
+  height: .7rem;
+  margin: -.2rem .1rem 0 .05rem;
+  border: solid var(--moon);
+  border-width: 0 2px 2px 0;
+  border-radius: 0;
+  background: none;
+  rotate: 45deg;
+}

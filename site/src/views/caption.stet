@@ -1,6 +1,7 @@
 // Says what the sky is showing, and offers the options that go with it.
 import ../rules/camera
 import ../rules/horizon
+import ../rules/sketch
 import ../rules/viewpoint { Viewpoint }
 import ../state/motion
 import ../state/observer
@@ -18,7 +19,25 @@ pub fn describe(looking: Viewpoint) -> Text {
   }
 }
 
-pub view Caption() { <p class="caption">{describe(observer.looking)}</p> }
+pub view Caption() {
+  // A partner on a round orbit draws only a circle, however well it keeps time.
+  live better_home = if observer.looking.mode == :turning
+      and observer.looking.pair() is some((home, partner))
+      and sketch.is_oval(motion.sky, home)
+      and not sketch.is_oval(motion.sky, partner) {
+    some(partner)
+  } else {
+    none
+  }
+
+  <p class="caption">{describe(observer.looking)}</p>
+  if @better_home is some(moon) {
+    <p class="caption">
+      "A round orbit like {moon.title}'s draws no petals. "
+      <button class="link" on.click={observer.stand_on(moon)}>"Change places"</button>
+    </p>
+  }
+}
 
 pub view ViewOptions() {
   live has_shared_lane = camera.shared_lane(motion.sky, observer.looking) is not none

@@ -31,6 +31,12 @@ pub view Desk() {
       }
     </tabs.Tabs>
     <tabs.Panel id="desk" class="leaf">
+      if discoveries.missing.is_empty() {
+        <div class="credit">
+          <h3>"The dance card is full"</h3>
+          <p>"You've found every relationship in the system. Only Hora dances alone."</p>
+        </div>
+      }
       match @leaf {
         :observe => <Observe/>
         :logbook => <LogPages

@@ -14,12 +14,6 @@ pub view LogPages(on.visit: Relationship) {
     return
   }
 
-  if discoveries.missing.is_empty() {
-    <div class="credit">
-      <h3>"The dance card is full"</h3>
-      <p>"You've found every relationship in the system. Only Hora dances alone."</p>
-    </div>
-  }
   <ol class="entries">
     for entry in discoveries.book.entries.reversed()
         key "{entry.relationship.home.name} {entry.relationship.partner.name}" {

@@ -1,7 +1,9 @@
 // The panel in which the visitor chooses two moons, and says what they do.
 import ../rules/moons { Moon }
+import ../state/discoveries
 import ../state/observer
 import ./evidence { LapCount }
+import ./guide { FieldGuide, Leads }
 import ./naming { Naming }
 
 pub view Observe() {
@@ -15,9 +17,10 @@ pub view Observe() {
       <MoonPicker
         verb="Watch"
         chosen={observer.looking.partner}
-        except={home}
+        seen_from={home}
         on.pick={observer.watch(value)}
       />
+      <Leads home={home}/>
     </section>
   }
   if observer.looking.pair() is some((home, partner)) {
@@ -26,10 +29,12 @@ pub view Observe() {
       <LapCount home={home} partner={partner}/>
       <Naming key="{home.name} {partner.name}" home={home} partner={partner}/>
     </section>
+  } else {
+    <FieldGuide/>
   }
 }
 
-view MoonPicker(verb: Str, chosen: Moon?, except: Moon? = none, on.pick: Moon) {
+view MoonPicker(verb: Str, chosen: Moon?, seen_from: Moon? = none, on.pick: Moon) {
   <div class="moons">
     for moon in Moon.all {
       <button
@@ -37,7 +42,10 @@ view MoonPicker(verb: Str, chosen: Moon?, except: Moon? = none, on.pick: Moon) {
         style.--moon={moon.color}
         aria-label="{verb} {moon.title}"
         aria-pressed={moon == chosen}
-        disabled={moon == except}
+        class.logged={
+          seen_from is some(home) and discoveries.book.entry_for(home, moon) is not none
+        }
+        disabled={moon == seen_from}
         on.click={on.pick(moon)}
       >
         {moon.title}

@@ -1,0 +1,68 @@
+import test_tabs { BrowserTab, css, role }
+import ./helpers { click_each, open_page, text_of }
+
+with test_tabs
+
+test "the guide's examples are what it says they are" {
+  tab = open_page()
+  shape = each("Horseshoe", "Tadpole")
+  click_each(tab, [css(".guide button", showing: shape), role(:button, shape), "Log it"])
+  expect text_of(tab, ".credit h3") == shape
+}
+
+test "each moon says how much it has left to find" {
+  tab = open_page()
+  tab.click("Stand on Hora")
+  expect text_of(tab, ".leads p") == "Hora keeps time with no other moon."
+  tab.click("Stand on Bolero")
+  expect text_of(tab, ".leads p") == "Bolero has 4 relationships left to find."
+  click_each(tab, ["Stand on Reel", "Give me a lead", "Log it"])
+  expect text_of(tab, ".leads p") == "All of Reel's relationships are logged."
+  expect text_of(tab, ".moons .logged") == "Jig"
+}
+
+test "a visitor who would see only a circle is offered the other moon" {
+  tab = open_page()
+  click_each(tab, ["Stand on Polka", "Watch Bolero", "Change places"])
+  expect text_of(tab, ".moons [aria-pressed=true]") == "Bolero|Polka"
+  expect not tab.is_visible("Change places")
+}
+
+// Names the pair as a visitor would, from the lap counts.
+fn name_the_pair(tab: BrowserTab) {
+  moons = tab.texts(css(".moons [aria-pressed=true]"))
+  laps = tab.texts(css(".laps b")).filter_map(count => count.to_float())
+  if laps[0].is_near(laps[1], 1.0) { return name_the_shared_orbit(tab) }
+  for home_laps in 1..=9 {
+    partner_laps = F64(home_laps) * laps[0] / laps[1]
+    if not partner_laps.is_near(partner_laps.round(), 0.05) { continue }
+    tab.click("Rhythm")
+    tab.type("{moons[0]}'s laps", "{home_laps}")
+    tab.type("{moons[1]}'s laps", partner_laps.to_fixed(0))
+    return tab.click("Log it")
+  }
+}
+
+fn name_the_shared_orbit(tab: BrowserTab) {
+  tab.click("Log it")
+  if tab.is_visible("Log it") { click_each(tab, ["Tadpole", "Log it"]) }
+  if tab.is_visible("Log it") {
+    tab.type("Side", "behind")
+    tab.click("Log it")
+  }
+}
+
+test "following the leads fills the logbook" {
+  set_time_limit(180s)
+  tab = open_page()
+  tab.click("Stand on Jig")
+  for count in 1..=17 {
+    tab.click("Give me a lead")
+    name_the_pair(tab)
+    expect text_of(tab, ".tally") == "{count} of 17"
+  }
+
+  expect not tab.is_visible("Give me a lead") and tab.is_visible("The dance card is full")
+  tab.click(css(".tally"))
+  expect tab.count(css(".entries li")) == 17
+}
