@@ -39,12 +39,14 @@ test "a touch that's interrupted picks nothing, and the next one works" {
   expect chosen(tab) == "Pavane"
 }
 
-test "zooming out halves the picture, until another moon is chosen" {
+test "the view zooms out until it shows every moon, and choosing a moon fits it again" {
   tab = open_page()
-  click_each(tab, ["Pause", "Stand on Pavane", "Zoom out"])
-  wait(3s)
-  expect color_from_middle(tab, 0, 163) == "#a3a8ff"
-  tab.click("Watch Samba")
-  wait(3s)
-  expect color_from_middle(tab, 0, 327) == "#a3a8ff"
+  click_each(tab, ["Pause", "Stand on Bolero"])
+
+  // Bolero is at 351 / 1.22 pixels when it's fitted, and two fifths of that when all is shown.
+  for (button, pixels) in [("Zoom out", 144), ("Show all", 115), ("Watch Polka", 288)] {
+    tab.click(button)
+    wait(3s)
+    expect color_from_middle(tab, 0, pixels) == "#ff9f5a"
+  }
 }

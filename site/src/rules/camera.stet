@@ -100,6 +100,17 @@ fn reach_for(sky: Sky, viewpoint: Viewpoint) -> F64 {
   }
 }
 
+// The zoom at which every moon is in view.
+pub fn least_zoom(sky: Sky, viewpoint: Viewpoint) -> F64 {
+  var everything = whole_system
+  if viewpoint.widens_lane and shared_lane(sky, viewpoint) is not none {
+    everything *= 1.0 + lane_push
+  }
+
+  if viewpoint.mode == :pinned and viewpoint.home is some(home) { everything += sky.lane(home).1 }
+  reach_for(sky, viewpoint) / everything
+}
+
 // The radius of the orbit that the view turns with, if another moon shares it.
 pub fn shared_lane(sky: Sky, viewpoint: Viewpoint) -> F64? {
   if viewpoint.mode != :turning { return none }

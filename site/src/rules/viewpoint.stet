@@ -2,7 +2,6 @@
 import ./horizon { Face }
 import ./moons { Moon }
 
-pub const least_zoom = 0.25
 pub const most_zoom = 4.0
 
 pub table Mode | label: Str {
@@ -52,10 +51,10 @@ pub fn Viewpoint.set_mode(edit self, mode: Mode) {
   @fit()
 }
 
-pub fn Viewpoint.fit(edit self) { @zoom = 1.0 }
+fn Viewpoint.fit(edit self) { @zoom = 1.0 }
 
-pub fn Viewpoint.zoom_by(edit self, factor: F64) {
-  @zoom = (@zoom * factor).clamp(least_zoom, most_zoom)
+pub fn Viewpoint.zoom_by(edit self, factor: F64, least: F64) {
+  @zoom = (@zoom * factor).clamp(least, most_zoom)
 }
 
 pub fn Viewpoint.pair(self) -> (Moon, Moon)? { (try @home, try @partner) }

@@ -11,8 +11,7 @@ pub fn visit(home: Moon, partner: Moon) { @looking.visit(home, partner) }
 pub fn set_mode(mode: Mode) { @looking.set_mode(mode) }
 pub fn walk_to(face: Face) { @looking.face = face }
 pub fn widen_lane(is_wanted: Bool) { @looking.widens_lane = is_wanted }
-pub fn zoom_by(factor: F64) { @looking.zoom_by(factor) }
-pub fn fit() { @looking.fit() }
+pub fn zoom_by(factor: F64, least: F64) { @looking.zoom_by(factor, least) }
 
 // From above, a tap chooses where to stand. Once the visitor is on a moon, it chooses what to
 // watch.

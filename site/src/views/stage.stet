@@ -5,10 +5,10 @@ import extra/zoomable/buttons
 import ../draw/orbits
 import ../draw/pen { Pen }
 import ../draw/surface
-import ../rules/camera { Camera }
+import ../rules/camera { Camera, least_zoom }
 import ../rules/picking { Target, moon_at }
 import ../rules/vector { Vector }
-import ../rules/viewpoint { least_zoom, most_zoom }
+import ../rules/viewpoint { most_zoom }
 import ../state/motion
 import ../state/observer
 import ./caption
@@ -20,9 +20,14 @@ pub view Stage() {
   var pointers = gestures.Pointers.new()
   var is_over_moon = false
 
+  // This is rounded, so that it doesn't waver as the orbits do.
+  live widest = least_zoom(motion.sky, observer.looking).round_to(2)
+
+  fn zoom_by(factor: F64) { observer.zoom_by(factor, @widest) }
+
   fn move(event: PointerEvent) {
     @is_over_moon = moon_at(@targets, Vector { x: event.x, y: event.y }) is not none
-    if @pointers.move(event) is some(pinch) { observer.zoom_by(pinch.scale) }
+    if @pointers.move(event) is some(pinch) { zoom_by(pinch.scale) }
   }
 
   fn lift(event: PointerEvent) {
@@ -40,13 +45,13 @@ pub view Stage() {
     on.pointermove={move(event)}
     on.pointerup={lift(event)}
     on.pointercancel={@pointers.cancel(event)}
-    on.wheel.prevent={observer.zoom_by(gestures.wheel(event, always_zooms: true).scale)}
+    on.wheel.prevent={zoom_by(gestures.wheel(event, always_zooms: true).scale)}
   ></canvas>
   if observer.looking.mode != :surface {
     <buttons.Buttons
       can_zoom_in={observer.looking.zoom < most_zoom}
-      can_zoom_out={observer.looking.zoom > least_zoom}
-      on.zoom={if value == 0.0 { observer.fit() } else { observer.zoom_by(value) }}
+      can_zoom_out={observer.looking.zoom > @widest}
+      on.zoom={zoom_by(value)}
     />
   }
 }
