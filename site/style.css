@@ -73,6 +73,7 @@ h1 { margin: 0; font-size: 1.7rem; font-weight: 400; color: var(--gold) }
 .leaf { flex: 1; display: grid; gap: .9rem; align-content: start; padding: .9rem 1.1rem; overflow-y: auto }
 
 .step { display: grid; gap: .5rem; counter-increment: step }
+.step header { display: flex; align-items: center; justify-content: space-between }
 .step h2 { margin: 0; font-size: 1.25rem; font-weight: 400 }
 .step h2::before { content: counter(step); margin-right: .55rem; color: var(--gold) }
 

@@ -1,4 +1,4 @@
-import test_tabs { css }
+import test_tabs { css, wait }
 import ./helpers { click_each, log_rhythm, open_page, text_of }
 
 with test_tabs
@@ -68,4 +68,15 @@ test "a logged pair can't be logged again from its other moon, even after a relo
   tab.reload()
   click_each(tab, ["Stand on Reel", "Watch Jig"])
   expect text_of(tab, ".credit h3") == "Horseshoe" and not tab.is_visible("Log it")
+}
+
+test "the sound is off until it's asked for, and then stays on from one pair to the next" {
+  tab = open_page()
+  click_each(tab, ["Stand on Bolero", "Watch Polka"])
+  expect tab.attribute("Hear each lap", "aria-pressed") == "false"
+  tab.click("Hear each lap")
+  wait(3s)
+  tab.click("Watch Tango")
+  wait(3s)
+  expect tab.attribute("Hear each lap", "aria-pressed") == "true"
 }

@@ -4,6 +4,7 @@ import ../state/discoveries
 import ../state/observer
 import ./evidence { LapCount }
 import ./guide { FieldGuide, Leads }
+import ./listen { Listen }
 import ./naming { Naming }
 
 pub view Observe() {
@@ -25,7 +26,7 @@ pub view Observe() {
   }
   if observer.looking.pair() is some((home, partner)) {
     <section class="step">
-      <h2>"Name what you see"</h2>
+      <header><h2>"Name what you see"</h2><Listen home={home} partner={partner}/></header>
       <LapCount home={home} partner={partner}/>
       <Naming key="{home.name} {partner.name}" home={home} partner={partner}/>
     </section>
