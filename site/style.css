@@ -13,13 +13,14 @@
 
 body { background: var(--night) }
 
-.observatory { display: flex; height: 100dvh }
+.observatory { display: flex; height: 100dvh; background: var(--night) }
 
 /* The sky, and the words and controls around it. */
 
 .stage { position: relative; flex: 1; min-width: 0; display: flex; flex-direction: column }
 .window { position: relative; flex: 1; min-height: 0 }
-#sky { position: absolute; inset: 0; width: 100%; height: 100% }
+#sky { position: absolute; inset: 0; width: 100%; height: 100%; touch-action: none }
+#sky.over-moon { cursor: pointer }
 
 .stage > header {
   position: absolute;
@@ -209,4 +210,25 @@ h1 { margin: 0; font-size: 1.7rem; font-weight: 400; color: var(--gold) }
   border-radius: 0;
   background: none;
   rotate: 45deg;
+}
+
+/* On a phone the sky stays in view, and the desk scrolls below it, or beside it in landscape. */
+
+@media (max-width: 60rem), (max-height: 32rem) {
+  .desk { width: 21.5rem }
+  h1 { font-size: 1.25rem }
+  .caption { margin: 0; font-size: .8rem }
+  .stage > header { inset: .5rem auto auto .8rem }
+  .stage > footer { justify-content: center; gap: .35rem 1rem; padding: .4rem }
+  .option { inset: auto auto .5rem .8rem; font-size: .8rem }
+  .range { bottom: 2.5rem; font-size: 1rem }
+  .leaf { padding-inline: .8rem }
+}
+
+@media (max-width: 60rem) and (orientation: portrait) {
+  .observatory { flex-direction: column }
+  .stage { flex: 0 0 min(62dvh, 100vw + 8.5rem) }
+  .stage > header { position: static; max-width: none; min-height: 4.4rem; padding: .4rem .8rem 0 }
+  .desk { flex: 1; width: auto; min-height: 0; border-left: 0; border-top: 1px solid var(--line) }
+  .desk [role="tablist"] { padding: 0 .8rem }
 }

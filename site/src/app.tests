@@ -1,4 +1,4 @@
-import test_tabs { BrowserTab, becomes_true, open_blank_tab, wait }
+import test_tabs { BrowserTab, becomes_true, css, open_blank_tab, wait }
 import ./helpers { click_each, color_from_middle, day, open_page, text_of }
 import ./rules/moons { Moon }
 
@@ -106,4 +106,18 @@ test "a visitor who keeps changing the view sees the same motion as one who sits
   still.click("Pause")
   expect day(still) == 147
   expect distances(restless) == distances(still)
+}
+
+test "the page fits a phone, held either way" {
+  tab = open_page()
+  (width, height) = each((360, 740), (780, 360))
+  tab.resize(width, height)
+  click_each(tab, ["Stand on Jig", "Watch Reel", "Surface", "Log it"])
+  expect text_of(tab, ".tally") == "1 of 17"
+  expect not tab.overflows_horizontally(css("html, .leaf, .moons button, .stage > footer"))
+}
+
+test "nothing that a visitor does at random breaks the page" {
+  set_time_limit(120s)
+  open_page().run_random_steps(80)
 }

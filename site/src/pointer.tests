@@ -50,3 +50,16 @@ test "the view zooms out until it shows every moon, and choosing a moon fits it 
     expect color_from_middle(tab, 0, pixels) == "#ff9f5a"
   }
 }
+
+test "a pinch zooms, and doesn't pick the orbit that it began on" {
+  tab = open_page()
+  tab.click("Pause")
+  wait(1s)
+  expect tab.is_disabled("Zoom out")
+  tab.finger_down(css("#sky"), 448.0, 701.0)
+  tab.finger_down(css("#sky"), 448.0, 600.0, finger: 2)
+  tab.finger_move(css("#sky"), 448.0, 500.0, finger: 2)
+  tab.finger_up(finger: 2)
+  tab.finger_up()
+  expect tab.is_enabled("Zoom out") and chosen(tab) == ""
+}

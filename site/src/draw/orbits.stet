@@ -66,8 +66,8 @@ fn draw_spoke(pen: Pen, center: Vector, home: Vector) {
   pen.set_line_dash([2, 6])
   line(pen, [center, center + (home - center) * 10.0], "#8b93bd70", 1.0)
   pen.set_line_dash([])
-  label(pen, "behind", home + Vector { x: -48.0, y: 26.0 }, "#8b93bd")
-  label(pen, "ahead →", home + Vector { x: 54.0, y: 26.0 }, "#8b93bd")
+  label(pen, "behind", home + Vector { x: -48.0, y: 14.0 }, "#8b93bd")
+  label(pen, "ahead →", home + Vector { x: 54.0, y: 14.0 }, "#8b93bd")
 }
 
 // Follows a moon back in time until its trail is `length` pixels long. Also returns how many

@@ -25,7 +25,7 @@ pub fn draw(pen: Pen, size: Vector, sky: Sky, viewpoint: Viewpoint, spin: F64) -
   face = viewpoint.face
   heading = horizon.heading(sky.now(home), face)
   pole = Vector { x: size.x / 2.0, y: max(size.y * 0.5, min(size.y * 0.8, size.y - 105.0)) }
-  arch = min(size.x * 0.42, pole.y * 0.7)
+  arch = min(size.x * 0.38, pole.y * 0.7)
   scene = Scene {
     sky,
     home,
