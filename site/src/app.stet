@@ -1,10 +1,19 @@
 import widgets/dialog
+import ./rules/sky
 import ./state/discoveries
+import ./state/motion
 import ./views/caption { Caption, ViewOptions }
 import ./views/controls { ModeControls, TimeControls }
 import ./views/desk { Desk }
 import ./views/stage { Stage }
 
+// Changing the viewpoint never changes the motion. Only the clock moves the moons, and only the
+// time controls change the clock.
+claim never uses sky.Sky.run except [motion.run, sky.Sky.new]
+claim never uses motion.set_speed except [TimeControls]
+claim never uses motion.play_or_pause except [TimeControls]
+
+// The logbook is never erased unasked.
 claim before discoveries.erase() { dialog.confirm returned true }
 
 view Page() {
