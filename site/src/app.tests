@@ -1,6 +1,7 @@
 import test_tabs { BrowserTab, becomes_true, css, open_blank_tab, wait }
 import ./helpers { click_each, color_from_middle, day, open_page, text_of }
 import ./rules/moons { Moon }
+import ./rules/vector { Vector }
 
 with test_tabs
 
@@ -63,6 +64,36 @@ test "from Jig, Reel's trail has two lanes on the far side, and a gap at Jig" {
   expect (lanes_crossed(tab, -1), lanes_crossed(tab, 1)) == (2, 0)
 }
 
+fn is_bright_green(color: Str) -> Bool {
+  color[3..5] > "80" and color[3..5] > color[1..3] and color[3..5] > color[5..7]
+}
+
+// How many pixels Galop's trail spans, on a line from the planet that's this far ahead of Bolero.
+fn tadpole_width(tab: BrowserTab, degrees: F64) -> Int? {
+  var hits = List<Int>()
+  for distance in 245..335 {
+    point = Vector.polar(F64(distance), (90.0 - degrees).to_radians())
+    if is_bright_green(color_from_middle(tab, point.x.to_int_clamped(), point.y.to_int_clamped())) {
+      hits.push(distance)
+    }
+  }
+
+  (try hits.last()) - (try hits.first())
+}
+
+test "Galop's tadpole is drawn ahead of Bolero, and is thin at its true width" {
+  tab = open_page()
+  click_each(tab, ["Pause", "Stand on Bolero", "Watch Galop"])
+  wait(3s)
+  expect tadpole_width(tab, -60.0) is none
+  expect 45 <= (tadpole_width(tab, 60.0) else 0) <= 65
+
+  // Swinging 30 degrees each way every 13 laps takes 2.7% of the orbit's 288 pixels on each side.
+  tab.click("Widen this lane 4×")
+  wait(3s)
+  expect 12 <= (tadpole_width(tab, 60.0) else 0) <= 19
+}
+
 fn kilometers(tab: BrowserTab) -> Int {
   text_of(tab, ".range").words().list()[2].replace(",", "").to_int()
     else panic("no distance is shown")
@@ -78,6 +109,13 @@ test "from Jig's surface, Reel approaches, stops short and retreats" {
   // They turn back 19.5 degrees apart on an orbit of 190,000 km, and a frame may come a little
   // late.
   expect 64_000 <= kilometers(tab) <= 80_000
+
+  // Reel is then behind Jig, so it's 10 degrees above the horizon on the left, and 76 pixels wide.
+  for across in [-22, 0, 22] {
+    expect is_bright_green(color_from_middle(tab, across - 335, 166))
+    expect not is_bright_green(color_from_middle(tab, across + 335, 166))
+  }
+
   tab.click("Walk to the far side")
   expect text_of(tab, ".range").contains("below the horizon")
 }

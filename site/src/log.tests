@@ -19,6 +19,10 @@ test "the logbook lists what's been credited, newest first, and can show it agai
   expect entries(tab)
     == "Minuet makes 5 laps to Pavane's 3.|Reel trades lanes with Jig each time that they meet."
 
+  // The sketch has Minuet's trail, and Pavane as its pin.
+  expect tab.attribute(css(".entries li:first-child polyline"), "stroke") == "#e59bff"
+  expect tab.attribute(css(".entries li:first-child circle:last-child"), "fill") == "#a3a8ff"
+
   tab.click(css(".entries button", showing: "Horseshoe"))
   expect text_of(tab, ".moons [aria-pressed=true]") == "Jig|Reel"
 }
