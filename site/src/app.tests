@@ -150,7 +150,7 @@ test "the page fits a phone, held either way" {
   tab = open_page()
   (width, height) = each((360, 740), (780, 360))
   tab.resize(width, height)
-  click_each(tab, ["Stand on Jig", "Watch Reel", "Surface", "Log it"])
+  click_each(tab, ["Stand on Jig", "Watch Reel", "Surface", "Horseshoe", "Log it"])
   expect text_of(tab, ".tally") == "1 of 17"
   expect not tab.overflows_horizontally(css("html, .leaf, .moons button, .stage > footer"))
 }

@@ -16,7 +16,7 @@ test "each moon says how much it has left to find" {
   expect text_of(tab, ".leads p") == "Hora keeps time with no other moon."
   tab.click("Stand on Bolero")
   expect text_of(tab, ".leads p") == "Bolero has 4 relationships left to find."
-  click_each(tab, ["Stand on Reel", "Give me a lead", "Log it"])
+  click_each(tab, ["Stand on Reel", "Give me a lead", "Horseshoe", "Log it"])
   expect text_of(tab, ".leads p") == "All of Reel's relationships are logged."
   expect text_of(tab, ".moons .logged") == "Jig"
 }
@@ -44,7 +44,7 @@ fn name_the_pair(tab: BrowserTab) {
 }
 
 fn name_the_shared_orbit(tab: BrowserTab) {
-  tab.click("Log it")
+  click_each(tab, ["Horseshoe", "Log it"])
   if tab.is_visible("Log it") { click_each(tab, ["Tadpole", "Log it"]) }
   if tab.is_visible("Log it") {
     tab.type("Side", "behind")

@@ -11,7 +11,7 @@ fn entries(tab: BrowserTab) -> Text {
 test "the logbook lists what's been credited, newest first, and can show it again" {
   tab = open_page()
   expect entries(tab) == "" and text_of(tab, ".tally") == "0 of 17"
-  click_each(tab, ["Observe", "Stand on Jig", "Watch Reel"])
+  click_each(tab, ["Observe", "Stand on Jig", "Watch Reel", "Horseshoe"])
   tab.double_click("Log it")
   log_rhythm(tab, "Waltz", 5, "Pavane", 3)
   log_rhythm(tab, "Minuet", 5, "Pavane", 3)
@@ -30,10 +30,10 @@ test "the logbook lists what's been credited, newest first, and can show it agai
 test "two tabs that log at once keep each other's entries, and don't repeat a pair" {
   (first, second) = (open_page(browser: "one"), open_page(browser: "other"))
   log_rhythm(first, "Samba", 2, "Pavane", 1)
-  click_each(first, ["Stand on Jig", "Watch Reel", "Log it"])
+  click_each(first, ["Stand on Jig", "Watch Reel", "Horseshoe", "Log it"])
 
   // The second tab's storage changes under it, before it has heard.
-  click_each(second, ["Stand on Reel", "Watch Jig"])
+  click_each(second, ["Stand on Reel", "Watch Jig", "Horseshoe"])
   second.store(:local, "logbook", first.stored(:local, "logbook"), is_heard: false)
   second.click("Log it")
   expect entries(second) == entries(first) and text_of(second, ".tally") == "2 of 17"
@@ -41,7 +41,7 @@ test "two tabs that log at once keep each other's entries, and don't repeat a pa
 
 test "the logbook is erased only if the visitor confirms it" {
   tab = open_page()
-  click_each(tab, ["Stand on Jig", "Watch Reel", "Log it", css(".tally")])
+  click_each(tab, ["Stand on Jig", "Watch Reel", "Horseshoe", "Log it", css(".tally")])
   click_each(tab, ["Start a new logbook", "Cancel"])
   expect text_of(tab, ".tally") == "1 of 17"
   click_each(tab, ["Start a new logbook", "Erase"])
@@ -53,6 +53,6 @@ test "a damaged logbook gives way to a new one" {
   tab = open_page()
   tab.store(:local, "logbook", "[oops")
   tab.reload()
-  click_each(tab, ["Stand on Jig", "Watch Reel", "Log it"])
+  click_each(tab, ["Stand on Jig", "Watch Reel", "Horseshoe", "Log it"])
   expect text_of(tab, ".tally") == "1 of 17"
 }

@@ -24,7 +24,9 @@ test "a half-made name doesn't carry over to another pair" {
   tab = open_page()
   click_each(tab, ["Stand on Pavane", "Watch Waltz", "Rhythm"])
   tab.type("Pavane's laps", "3")
-  click_each(tab, ["Watch Samba", "Rhythm"])
+  tab.click("Watch Samba")
+  expect tab.is_disabled("Log it")
+  tab.click("Rhythm")
   expect tab.value("Pavane's laps") == "1"
 }
 
@@ -49,7 +51,7 @@ test "a rhythm is refused if it's the wrong way up, or only close" {
 
 test "each wrong name gets its own reason, which goes when the name is changed" {
   tab = open_page()
-  click_each(tab, ["Stand on Bolero", "Watch Conga", "Log it"])
+  click_each(tab, ["Stand on Bolero", "Watch Conga", "Horseshoe", "Log it"])
   expect text_of(tab, ".objection") == "Conga doesn't swing far enough there and back for that."
   tab.click("Rhythm")
   expect text_of(tab, ".objection") == ""
@@ -64,7 +66,7 @@ test "each wrong name gets its own reason, which goes when the name is changed" 
 
 test "a logged pair can't be logged again from its other moon, even after a reload" {
   tab = open_page()
-  click_each(tab, ["Stand on Jig", "Watch Reel", "Log it"])
+  click_each(tab, ["Stand on Jig", "Watch Reel", "Horseshoe", "Log it"])
   tab.reload()
   click_each(tab, ["Stand on Reel", "Watch Jig"])
   expect text_of(tab, ".credit h3") == "Horseshoe" and not tab.is_visible("Log it")

@@ -42,14 +42,15 @@ view Credit(entry: Entry) {
 }
 
 view Proposal(home: Moon, partner: Moon) {
-  var kind = Kind.horseshoe
+  var kind: Kind? = none
   var side = Side.ahead
   var partner_laps: Laps = 1
   var home_laps: Laps = 1
   var refusal: (Bond, Doubt)? = none
 
+  // Until a kind is chosen, the chart shows the plain angle between the moons, as for a horseshoe.
   live bond: Bond = match @kind {
-    :horseshoe => :horseshoe
+    none | :horseshoe => :horseshoe
     :tadpole => :tadpole(@side)
     :rhythm => :rhythm(Ratio(@partner_laps, @home_laps))
   }
@@ -70,6 +71,7 @@ view Proposal(home: Moon, partner: Moon) {
     </div>
     <p class="proposal">
       match @kind {
+        none => "Which is {partner.title} drawing? A flower means a rhythm."
         :horseshoe => "They meet, trade lanes and part, without ever passing."
         :tadpole => {
           "{partner.title} is trapped"
@@ -88,9 +90,12 @@ view Proposal(home: Moon, partner: Moon) {
         }
       }
     </p>
+    if @kind == :rhythm {
+      <p class="aside">"Try numbers until the line stops sloping."</p>
+    }
     <Chart subject={@proposed}/>
     <div class="verdict">
-      <button class="primary">"Log it"</button>
+      <button class="primary" disabled={@kind is none}>"Log it"</button>
       <p class="objection" role="status">
         if @refusal is some((refused, doubt)) and refused == @bond {
           {words.objection(@proposed, doubt)}
