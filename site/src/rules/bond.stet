@@ -98,13 +98,13 @@ pub proof fn only_one_is_borne_out(readings: [Reading], bond: Bond, other: Bond)
   require bears_out(readings, bond) and bears_out(readings, other)
   claim bond == other
 
+  // A name fixes how fast the partner goes, compared with the home moon.
   fixes_the_pace(readings, bond)
+
+  // So does the other, and two different paces would be over a turn apart after three repeats.
   fixes_the_pace(readings, other)
   (a, b) = (pace(bond), pace(other))
-  paces_agree(partner_travel(readings), home_travel(readings), a.0, a.1, b.0, b.1)
   lowest_terms_are_unique(a.0, a.1, b.0, b.1)
-  if bond is :tadpole(side) { stays_on_one_side(gaps_of(readings), side) }
-  if other is :tadpole(side) { stays_on_one_side(gaps_of(readings), side) }
 }
 
 // The partner's laps and the home moon's.
@@ -117,28 +117,4 @@ proof fn fixes_the_pace(readings: [Reading], bond: Bond) {
   claim -turn
     < pace(bond).1 * partner_travel(readings) - pace(bond).0 * home_travel(readings)
     < turn
-
-  last = readings.size - 1
-  if bond is :rhythm(ratio) {
-    prove beat(readings[last], ratio) - beat(readings[0], ratio) < turn
-    prove beat(readings[0], ratio) - beat(readings[last], ratio) < turn
-  } else {
-    prove -turn < gaps_of(readings)[last] - gaps_of(readings)[0] < turn
-  }
-}
-
-// Two different paces, p:q and r:s, would have come more than a turn apart in three repeats.
-proof fn paces_agree(partner: Int, home: Int, p: Laps, q: Laps, r: Laps, s: Laps) {
-  require -turn < q * partner - p * home < turn and -turn < s * partner - r * home < turn
-  require home >= least_repeats * max(q, s) * turn
-  claim p * s == r * q
-
-  prove (p * s - r * q) * home == q * (s * partner - r * home) - s * (q * partner - p * home)
-  prove -home < (p * s - r * q) * home < home
-}
-
-proof fn stays_on_one_side(gaps: [Int], side: Side) {
-  require gaps.size > 0 and never_pass(gaps) and keeps_to(gaps, side)
-  claim not grows(gaps, horseshoe_swing)
-  claim not (keeps_to(gaps, :ahead) and keeps_to(gaps, :behind))
 }

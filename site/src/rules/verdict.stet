@@ -84,6 +84,8 @@ fn does_swing(gaps: [Int], degrees: Int) -> Bool {
   for at, gap in gaps {
     invariant 0 <= lowest <= max(at - 1, 0) and 0 <= highest <= max(at - 1, 0)
     invariant every i in 0..at { gaps[lowest] <= gaps[i] <= gaps[highest] }
+
+    // Each flag says whether the gaps so far have moved that far in its direction.
     invariant has_grown == any j in 0..at {
       any i in 0..j { gaps[j] - gaps[i] >= degrees }
     }
