@@ -1,3 +1,4 @@
+import json
 import test_tabs { BrowserTab, css }
 import ./helpers { click_each, log_rhythm, open_page, text_of }
 
@@ -55,4 +56,24 @@ test "a damaged logbook gives way to a new one" {
   tab.reload()
   click_each(tab, ["Stand on Jig", "Watch Reel", "Horseshoe", "Log it"])
   expect text_of(tab, ".tally") == "1 of 17"
+}
+
+fn saved_horseshoe(home: Str, partner: Str) -> Text {
+  json.fill(
+    `{"entries":[{"relationship":{"home":?,"partner":?,"bond":"horseshoe"},"day":150}]}`,
+    home,
+    partner,
+  )
+}
+
+test "a saved logbook that pairs a moon with itself is neither listed nor counted" {
+  tab = open_page()
+  tab.store(:local, "logbook", saved_horseshoe("jig", "reel"))
+  expect entries(tab) == "Reel trades lanes with Jig each time that they meet."
+
+  // A page that's already open goes on showing the last logbook that it could read.
+  tab.store(:local, "logbook", saved_horseshoe("jig", "jig"))
+  expect entries(tab) == "Reel trades lanes with Jig each time that they meet."
+  tab.reload()
+  expect entries(tab) == "" and text_of(tab, ".tally") == "0 of 17"
 }

@@ -15,8 +15,17 @@ pub type Logbook { pub readonly entries: List<Entry> }
   claim every later in 0..@entries.size {
     every earlier in 0..later { not is_same_pair(@entries[earlier], @entries[later]) }
   }
+  // No moon is paired with itself, and no rhythm is 1:1. No record bears those out, but saved text
+  // can say anything.
+  // allow(slow-guard): as above.
+  claim every entry in @entries { is_possible(entry.relationship) }
 
 pub Logbook is Json
+
+fn is_possible(relationship: Relationship) -> Bool {
+  if relationship.bond is :rhythm(ratio) and ratio.partner == ratio.home { return false }
+  relationship.home != relationship.partner
+}
 
 fn is_same_pair(a: Entry, b: Entry) -> Bool {
   pair = (a.relationship.home, a.relationship.partner)

@@ -49,3 +49,10 @@ test "a saved logbook can't bring in a repeated pair, or a ratio that isn't in l
   expect not can_read([saved_entry("bolero", "polka", 6, 4)])
   expect not can_read([saved_entry("bolero", "polka", 3, 2), saved_entry("polka", "bolero", 2, 3)])
 }
+
+test "a saved logbook can't pair a moon with itself, or have a rhythm of 1:1" {
+  sound = saved_entry("bolero", "polka", 3, 2)
+  impossible = each(saved_entry("jig", "jig", 2, 1), saved_entry("jig", "reel", 1, 1))
+  expect can_read([sound, saved_entry("pavane", "samba", 2, 1)])
+  expect not can_read([impossible]) and not can_read([sound, impossible])
+}
