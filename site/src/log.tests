@@ -77,3 +77,12 @@ test "a saved logbook that pairs a moon with itself is neither listed nor counte
   tab.reload()
   expect entries(tab) == "" and text_of(tab, ".tally") == "0 of 17"
 }
+
+test "a saved pair that isn't one of the seventeen doesn't count toward them" {
+  tab = open_page()
+  tab.store(:local, "logbook", saved_horseshoe("jig", "hora"))
+  log_rhythm(tab, "Samba", 2, "Pavane", 1)
+  expect entries(tab)
+    == "Samba makes 2 laps to Pavane's 1.|Hora trades lanes with Jig each time that they meet."
+  expect text_of(tab, ".tally") == "1 of 17"
+}

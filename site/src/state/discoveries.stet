@@ -12,6 +12,9 @@ pub live book = @saved.value
 pub var findable = survey.relationships_in(motion.record)
 pub live missing = @book.missing(@findable)
 
+// This isn't the number of entries, since a logbook that was edited by hand may hold other pairs.
+pub live tally = @findable.size - @missing.size
+
 pub fn erase() { @saved.set(Logbook()) }
 
 pub fn propose(relationship: Relationship) -> Outcome {

@@ -24,7 +24,7 @@ pub view Desk() {
           :logbook => {
             "Logbook "
             <span class="tally">
-              "{discoveries.book.entries.size} of {discoveries.findable.size}"
+              "{discoveries.tally} of {discoveries.findable.size}"
             </span>
           }
         }
