@@ -1,14 +1,18 @@
 import widgets/dialog
+import ./rules/gravity
 import ./rules/sky
 import ./state/discoveries
 import ./state/motion
+import ./time_controls { TimeControls }
 import ./views/caption { Caption, ViewOptions }
-import ./views/controls { ModeControls, TimeControls }
+import ./views/controls { ModeControls }
 import ./views/desk { Desk }
 import ./views/stage { Stage }
 
-// Changing the viewpoint never changes the motion. Only the clock moves the moons, and only the
-// time controls change the clock.
+// Changing the viewpoint never changes the motion. Only the clock runs the sky on, and only the
+// time controls change the clock. package.stet rules out other ways in, and keeps the viewpoint
+// from both.
+claim never uses gravity.step except [sky.Sky.run]
 claim never uses sky.Sky.run except [motion.run, sky.Sky.new]
 claim never uses motion.set_speed except [TimeControls]
 claim never uses motion.play_or_pause except [TimeControls]

@@ -18,10 +18,24 @@ pub var is_playing = not is_unwelcome()
 pub live day = @sky.day()
 pub live record = @sky.record
 
-pub fn is_unwelcome() -> Bool { Window.matches_media("(prefers-reduced-motion: reduce)") }
+// package.stet lets other files call just these three functions, and none of them moves a moon.
+pub fn is_unwelcome() -> Bool {
+  claim identical(@sky, old @sky) and @speed == old @speed and @is_playing == old @is_playing
 
-pub fn set_speed(chosen: Speed) { @speed = chosen }
-pub fn play_or_pause() { @is_playing = not @is_playing }
+  Window.matches_media("(prefers-reduced-motion: reduce)")
+}
+
+pub fn set_speed(chosen: Speed) {
+  claim identical(@sky, old @sky)
+
+  @speed = chosen
+}
+
+pub fn play_or_pause() {
+  claim identical(@sky, old @sky)
+
+  @is_playing = not @is_playing
+}
 
 task run {
   run while @is_playing

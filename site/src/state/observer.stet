@@ -1,4 +1,4 @@
-// The visitor's viewpoint. This file doesn't import the motion, so it has no way to change it.
+// The visitor's viewpoint. package.stet keeps it from the motion, and lets only the views use it.
 import ../rules/horizon { Face }
 import ../rules/moons { Moon }
 import ../rules/viewpoint { Mode, Viewpoint }

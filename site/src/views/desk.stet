@@ -23,9 +23,7 @@ pub view Desk() {
           :observe => "Observe"
           :logbook => {
             "Logbook "
-            <span class="tally">
-              "{discoveries.tally} of {discoveries.findable.size}"
-            </span>
+            <span class="tally">"{discoveries.tally} of {discoveries.findable.size}"</span>
           }
         }
       }

@@ -1,0 +1,24 @@
+// The controls for the clock. They're kept out of views/, so that package.stet can deny them any
+// sight of the viewpoint.
+import icons { Icon }
+import ./state/motion { Speed }
+
+pub view TimeControls() {
+  <div class="time">
+    <span class="day">"Day {motion.day.with_commas()}"</span>
+    <button
+      class="icon"
+      aria-label={if motion.is_playing { "Pause" } else { "Play" }}
+      on.click={motion.play_or_pause()}
+    >
+      <Icon name={if motion.is_playing { icons.pause } else { icons.play }}/>
+    </button>
+    <div class="segmented" role="group" aria-label="Speed">
+      for speed in Speed.all {
+        <button aria-pressed={speed == motion.speed} on.click={motion.set_speed(speed)}>
+          {speed.label}
+        </button>
+      }
+    </div>
+  </div>
+}
