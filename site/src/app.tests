@@ -1,5 +1,5 @@
 import test_tabs { BrowserTab, becomes_true, css, open_blank_tab, wait }
-import ./helpers { click_each, color_from_middle, day, open_page, text_of }
+import ./helpers { chosen, click_each, click_sky, color_from_middle, day, open_page, text_of }
 import ./rules/moons { Moon }
 import ./rules/vector { Vector }
 
@@ -129,21 +129,76 @@ fn distances(tab: BrowserTab) -> List<Text> {
   })
 }
 
-test "a visitor who keeps changing the view sees the same motion as one who sits still" {
-  set_time_limit(120s)
+// One visitor does `wander`, while another sits still. Both then pause, on `last_day`.
+fn expect_same_motion(last_day: Int, wander: fn(BrowserTab)) {
   (restless, still) = (open_page(browser: "restless"), open_page(browser: "still"))
-  for button in [
-    "Stand on Jig", "Widen this lane 4×", "Watch Waltz", "Pinned", "Stand on Tango", "Surface",
-    "Above",
-  ] {
-    restless.click(button)
-    wait(500ms)
-  }
-
+  wander(restless)
   restless.click("Pause")
   still.click("Pause")
-  expect day(still) == 147
+  expect day(still) == last_day
   expect distances(restless) == distances(still)
+}
+
+// Time passes after each click, so that a change in the clock's rate would show.
+fn linger_on_each(tab: BrowserTab, buttons: [Str]) {
+  for button in buttons {
+    tab.click(button)
+    wait(500ms)
+  }
+}
+
+test "a visitor who keeps changing the view sees the same motion as one who sits still" {
+  set_time_limit(120s)
+  expect_same_motion(147, tab => linger_on_each(tab, [
+    "Stand on Jig", "Widen this lane 4×", "Watch Waltz", "Pinned", "Stand on Tango", "Surface",
+    "Above",
+  ]))
+}
+
+test "a visitor who taps the sky and zooms sees the same motion" {
+  set_time_limit(120s)
+  expect_same_motion(149, tab => {
+    wait(500ms)
+    click_sky(tab, 0.0, 327.0)
+    wait(1500ms)
+    click_sky(tab, 0.0, -305.0)
+    expect chosen(tab) == "Pavane|Minuet"
+
+    // Show all is offered only once the view has been zoomed.
+    linger_on_each(tab, ["Zoom in", "Show all"])
+    expect tab.is_disabled("Show all")
+    tab.scroll_by(css("#sky"), 0.0, -200.0)
+    wait(500ms)
+    linger_on_each(tab, ["Show all"])
+
+    tab.finger_down(css("#sky"), 448.0, 701.0)
+    tab.finger_down(css("#sky"), 448.0, 600.0, finger: 2)
+    tab.finger_move(css("#sky"), 448.0, 500.0, finger: 2)
+    wait(1s)
+    tab.finger_up(finger: 2)
+    tab.finger_up()
+    linger_on_each(tab, ["Show all"])
+  })
+}
+
+test "a visitor who changes places and walks to the far side sees the same motion" {
+  set_time_limit(120s)
+  expect_same_motion(147, tab => linger_on_each(tab, [
+    "Stand on Polka", "Watch Bolero", "Change places", "Surface", "Walk to the far side",
+    "Walk to the far side", "Turning",
+  ]))
+}
+
+test "a visitor who uses the field guide, a lead and the logbook sees the same motion" {
+  set_time_limit(120s)
+  expect_same_motion(150, tab => {
+    linger_on_each(tab, [css(".guide button", showing: "Tadpole"), "Hear each lap"])
+    linger_on_each(tab, ["Tadpole", "Log it", "Give me a lead"])
+    expect chosen(tab) == "Bolero|Polka"
+    linger_on_each(tab, [css(".tally"), css(".entries button", showing: "See it again")])
+    expect chosen(tab) == "Bolero|Galop"
+    linger_on_each(tab, ["Hear each lap", css(".tally"), "Start a new logbook", "Erase", "Observe"])
+  })
 }
 
 test "the page fits a phone, held either way" {

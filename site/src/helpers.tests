@@ -33,3 +33,12 @@ pub fn color_from_middle(tab: BrowserTab, right: Int, down: Int) -> Text {
   color = tab.color_at(css("#sky"), box.width / 2.0 + F64(right), box.height / 2.0 + F64(down))
   "#{color.r.hex(2)}{color.g.hex(2)}{color.b.hex(2)}"
 }
+
+pub fn click_sky(tab: BrowserTab, right: F64, down: F64) {
+  box = tab.bounding_box(css("#sky"))
+  tab.point_at(css("#sky"), box.width / 2.0 + right, box.height / 2.0 + down)
+  tab.pointer_down()
+  tab.pointer_up()
+}
+
+pub fn chosen(tab: BrowserTab) -> Text { text_of(tab, ".moons [aria-pressed=true]") }

@@ -1,16 +1,7 @@
-import test_tabs { BrowserTab, css, wait }
-import ./helpers { click_each, color_from_middle, open_page, text_of }
+import test_tabs { css, wait }
+import ./helpers { chosen, click_each, click_sky, color_from_middle, open_page }
 
 with test_tabs
-
-fn click_sky(tab: BrowserTab, right: F64, down: F64) {
-  box = tab.bounding_box(css("#sky"))
-  tab.point_at(css("#sky"), box.width / 2.0 + right, box.height / 2.0 + down)
-  tab.pointer_down()
-  tab.pointer_up()
-}
-
-fn chosen(tab: BrowserTab) -> Text { text_of(tab, ".moons [aria-pressed=true]") }
 
 test "a click on an orbit stands on its moon, and a click on a figure watches its moon" {
   tab = open_page()
