@@ -1,5 +1,6 @@
 // The moving system, and its memory. Nothing here knows where anyone is looking from.
 import math { tau }
+import ./bond { Reading }
 import ./gravity { Body }
 import ./moons { Moon }
 import ./record { Record, readings_per_day }
@@ -59,6 +60,14 @@ fn Sky.tick(edit self) {
 }
 
 fn Sky.take_reading(edit self) {
+  // The newest reading of any pair has those two moons' own angles.
+  claim every home: Moon {
+    every partner: Moon {
+      @record.between(home, partner).last()
+        == Reading { home: @steady_degrees(home), partner: @steady_degrees(partner) }
+    }
+  }
+
   angles = Moon.all.map(moon => @steady_degrees(moon))
   @record.add(angles)
 }
