@@ -118,3 +118,31 @@ proof fn fixes_the_pace(readings: [Reading], bond: Bond) {
     < pace(bond).1 * partner_travel(readings) - pace(bond).0 * home_travel(readings)
     < turn
 }
+
+// The same relationship, as it's named from the other moon.
+pub spec fn is_converse(bond: Bond, other: Bond) -> Bool {
+  match bond {
+    :horseshoe => other is :horseshoe
+    :tadpole(side) => other is :tadpole(other_side) and other_side != side
+    :rhythm(ratio) =>
+      other is :rhythm(inverse) and inverse.partner == ratio.home and inverse.home == ratio.partner
+  }
+}
+
+// The same readings, as they're taken from the other moon.
+pub spec fn are_swapped(readings: [Reading], others: [Reading]) -> Bool {
+  readings.size == others.size and every at, reading in readings {
+    others[at].home == reading.partner and others[at].partner == reading.home
+  }
+}
+
+pub proof fn converse_is_borne_out(
+  readings: [Reading],
+  bond: Bond,
+  swapped: [Reading],
+  converse: Bond,
+) {
+  require are_swapped(readings, swapped) and is_converse(bond, converse)
+  require bears_out(readings, bond)
+  claim bears_out(swapped, converse)
+}

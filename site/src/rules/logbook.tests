@@ -14,6 +14,22 @@ test "a pair is logged once, whichever moon it's seen from" {
   expect book.missing([galop_leads]).is_empty()
 }
 
+fn is_credited(record: Record, home: Moon, partner: Moon, name: bond.Bond) -> Bool {
+  var book = Logbook()
+  book.propose(Relationship { home, partner, bond: name }, record, 150) is :credited
+}
+
+test "a name turns round when it's given from the other moon" {
+  record = Sky().record
+  (a, b, from_a, from_b): (Moon, Moon, bond.Bond, bond.Bond) = each(
+    (:jig, :reel, :horseshoe, :horseshoe),
+    (:bolero, :conga, :tadpole(:behind), :tadpole(:ahead)),
+    (:bolero, :polka, :rhythm(Ratio(3, 2)), :rhythm(Ratio(2, 3))),
+  )
+  expect is_credited(record, a, b, from_a) and is_credited(record, b, a, from_b)
+  expect is_credited(record, b, a, from_a) == (from_a is :horseshoe)
+}
+
 test "a wrong name isn't logged, and doesn't use up the pair" {
   record = Sky().record
   var book = Logbook()

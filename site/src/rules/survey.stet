@@ -1,5 +1,5 @@
 // Tries every name on every pair, so that the page can say how much there is to find.
-import ./bond { Bond }
+import ./bond { Bond, bears_out, converse_is_borne_out, is_converse }
 import ./moons { Moon }
 import ./ratio { Ratio, are_coprime, most_laps }
 import ./record { Record }
@@ -38,4 +38,19 @@ fn every_bond() -> List<Bond> {
   }
 
   bonds
+}
+
+// A pair gets the matching verdict from either of its moons, so the survey need only try one.
+pub proof fn either_moon_agrees(record: Record, a: Moon, b: Moon, from_a: Bond, from_b: Bond) {
+  require is_converse(from_a, from_b)
+  claim bears_out(record.between(a, b), from_a) == bears_out(record.between(b, a), from_b)
+
+  (seen_from_a, seen_from_b) = (record.between(a, b), record.between(b, a))
+  if bears_out(seen_from_a, from_a) {
+    converse_is_borne_out(seen_from_a, from_a, seen_from_b, from_b)
+  }
+
+  if bears_out(seen_from_b, from_b) {
+    converse_is_borne_out(seen_from_b, from_b, seen_from_a, from_a)
+  }
 }
