@@ -129,6 +129,17 @@ pub spec fn is_converse(bond: Bond, other: Bond) -> Bool {
   }
 }
 
+// Every name has one.
+pub spec fn converse_of(bond: Bond) -> Bond {
+  claim is_converse(bond, result)
+
+  match bond {
+    :horseshoe => :horseshoe
+    :tadpole(side) => :tadpole(if side == :ahead { :behind } else { :ahead })
+    :rhythm(ratio) => :rhythm(Ratio(ratio.home, ratio.partner))
+  }
+}
+
 // The same readings, as they're taken from the other moon.
 pub spec fn are_swapped(readings: [Reading], others: [Reading]) -> Bool {
   readings.size == others.size and every at, reading in readings {

@@ -61,5 +61,9 @@ pub fn Logbook.propose(edit self, proposed: Relationship, record: Record, day: I
 
 // Those of `known` that aren't logged yet.
 pub fn Logbook.missing(self, known: [Relationship]) -> List<Relationship> {
+  claim result == known.filter(relationship => every logged in @entries {
+    not is_same_pair(logged, Entry { relationship, day: logged.day })
+  })
+
   known.filter(relationship => @entry_for(relationship.home, relationship.partner) is none)
 }
