@@ -17,4 +17,9 @@ limits site
   // There's one sky, so no view can show or judge another.
   only site/src/state/motion may use site/src/rules/sky.Sky.new
 
+  // A relationship is credited only by the recorded angles, so only the sky writes a record, and
+  // only one file keeps a logbook.
+  only site/src/rules/sky may use site/src/rules/record.Record.new, site/src/rules/record.Record.add
+  only site/src/state/discoveries may use Storage, site/src/rules/logbook.Logbook.new, site/src/rules/logbook.Logbook.propose
+
 ui site/

@@ -1,5 +1,6 @@
 import widgets/dialog
 import ./rules/gravity
+import ./rules/logbook { Logbook }
 import ./rules/sky
 import ./state/discoveries
 import ./state/motion
@@ -16,6 +17,14 @@ claim never uses gravity.step except [sky.Sky.run]
 claim never uses sky.Sky.run except [motion.run, sky.Sky.new]
 claim never uses motion.set_speed except [TimeControls]
 claim never uses motion.play_or_pause except [TimeControls]
+
+// The logbook changes only by a proposal, or by erasing it.
+claim never uses Storage.set except [discoveries.propose, discoveries.erase]
+
+// Every proposal is judged by the sky's record as it is then, and is dated that day.
+claim before Logbook.propose(_, _, record, day) {
+  any discoveries.current_evidence returned evidence { evidence == (record, day) }
+}
 
 // The logbook is never erased unasked.
 claim before discoveries.erase() { dialog.confirm returned true }

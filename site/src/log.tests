@@ -1,6 +1,6 @@
 import json
-import test_tabs { BrowserTab, css }
-import ./helpers { click_each, log_rhythm, open_page, text_of }
+import test_tabs { BrowserTab, css, wait }
+import ./helpers { click_each, day, log_rhythm, open_page, text_of }
 
 with test_tabs
 
@@ -26,6 +26,22 @@ test "the logbook lists what's been credited, newest first, and can show it agai
 
   tab.click(css(".entries button", showing: "Horseshoe"))
   expect text_of(tab, ".moons [aria-pressed=true]") == "Jig|Reel"
+}
+
+test "each entry keeps the day on which it was judged, and a refusal leaves what's saved alone" {
+  tab = open_page()
+  log_rhythm(tab, "Polka", 3, "Bolero", 2)
+  tab.click("8×")
+  wait(2s)
+  tab.click("Pause")
+  saved = tab.stored(:local, "logbook")
+  log_rhythm(tab, "Pavane", 2, "Samba", 1)
+  expect saved is not none and tab.stored(:local, "logbook") == saved
+  log_rhythm(tab, "Waltz", 2, "Samba", 3)
+  expect day(tab) == 160
+  tab.reload()
+  expect entries(tab) == "Waltz makes 2 laps to Samba's 3.|Polka makes 3 laps to Bolero's 2."
+  expect text_of(tab, ".entries small") == "Day 160 · See it again|Day 144 · See it again"
 }
 
 test "two tabs that log at once keep each other's entries, and don't repeat a pair" {

@@ -19,6 +19,10 @@ pub type Logbook { pub readonly entries: List<Entry> }
   // can say anything.
   // allow(slow-guard): as above.
   claim every entry in @entries { is_possible(entry.relationship) }
+  // No method drops or rewrites an entry, even one that's added later.
+  claim every method {
+    every at, entry in old @entries { @entries.get(at) == entry }
+  }
 
 pub Logbook is Json
 
@@ -46,6 +50,7 @@ pub fn Logbook.propose(edit self, proposed: Relationship, record: Record, day: I
   spec is_new = every logged in old @entries { not is_same_pair(logged, entry) }
   spec is_true = bears_out(record.between(proposed.home, proposed.partner), proposed.bond)
   claim (result is :credited) == (is_new and is_true)
+  claim (result is :already_logged) == not is_new
   claim if result is :credited {
     @entries == old @entries + [entry]
   } else {

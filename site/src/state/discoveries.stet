@@ -1,6 +1,7 @@
 // The visitor's logbook, which the browser keeps between visits.
 import storage
 import ../rules/logbook { Logbook, Outcome }
+import ../rules/record { Record }
 import ../rules/survey { Relationship }
 import ./motion
 
@@ -17,7 +18,18 @@ pub live tally = @findable.size - @missing.size
 
 pub fn erase() { @saved.set(Logbook()) }
 
+fn current_evidence() -> (Record, Int) {
+  claim result == (motion.sky.record, motion.sky.day())
+
+  (motion.record, motion.day)
+}
+
 pub fn propose(relationship: Relationship) -> Outcome {
-  (record, day) = (motion.record, motion.day)
+  // The answer is the logbook's, and is about the name that was given.
+  claim any Logbook.propose(_, proposed) returned outcome {
+    proposed == relationship and outcome == result
+  }
+
+  (record, day) = current_evidence()
   @saved.change(latest => latest.propose(relationship, record, day))
 }
