@@ -32,6 +32,24 @@ test "a tadpole keeps to its own side" {
   expect doubt(with_gaps([40, 180, 40]), :tadpole(:ahead)) == :both_sides
 }
 
+// The code and its claims share their limits, so only a test can tell if one of those changes.
+test "a tadpole swings by 10 degrees each way, and may come within a degree of opposite" {
+  expect doubt(with_gaps([169, 179, 169]), :tadpole(:ahead)) is none
+  expect doubt(with_gaps([170, 179, 169]), :tadpole(:ahead)) == :small_swing
+  expect doubt(with_gaps([169, 179, 170]), :tadpole(:ahead)) == :small_swing
+  expect doubt(with_gaps([191, 181, 191]), :tadpole(:behind)) is none
+  expect doubt(with_gaps([191, 180, 191]), :tadpole(:behind)) == :both_sides
+}
+
+test "moons that share an orbit have both to have made three laps" {
+  (proposed, farthest): (Bond, Int) = each((:horseshoe, 340), (:tadpole(:ahead), 90))
+  (home_travel, partner_travel) = (each(1079, 1080), each(1079, 1080))
+  readings =
+    with_gaps([20, farthest]) + [Reading { home: home_travel, partner: 20 + partner_travel }]
+  expected: Doubt? = if min(home_travel, partner_travel) == 1080 { none } else { :too_short }
+  expect doubt(readings, proposed) == expected
+}
+
 test "a rhythm counts the partner's laps first" {
   expect doubt(steady(90, 60), :rhythm(Ratio(3, 2))) is none
   expect doubt(steady(90, 60), :rhythm(Ratio(9, 6))) is none
