@@ -1,7 +1,7 @@
 // A chart of the recorded angle that a relationship is judged by.
-import ./bond { Bond, Reading, turn }
+import ./bond { Bond, Reading, bears_out, turn }
 import ./vector { Vector }
-import ./verdict { beats_in, do_pass, gaps_in, spread }
+import ./verdict { beats_in, do_pass, doubt, gaps_in, spread }
 
 pub const width = 340.0
 pub const height = 84.0
@@ -15,12 +15,19 @@ pub data Plot {
 }
 
 pub fn of(readings: [Reading], bond: Bond) -> Plot {
+  // A true name is never charted as slipping, and one that's refused for slipping always is.
+  claim if bears_out(readings, bond) { result.is_held }
+  claim if doubt(readings, bond) is some(:slips | :they_pass) { not result.is_held }
+
   if bond is :rhythm(ratio) {
     return centered(beats_in(readings, ratio), "The {ratio.label()} beat")
   }
 
   gaps = gaps_in(readings)
-  if do_pass(gaps) { return centered(gaps, "The angle between them") }
+  if do_pass(gaps) {
+    return Plot { ..centered(gaps, "The angle between them"), is_held: false }
+  }
+
   Plot {
     points: lay_out(gaps.map(gap => gap.floor_mod(turn)), 0, turn),
     marks: ["just behind", "opposite", "just ahead"],

@@ -21,4 +21,8 @@ test "a beat that holds is plotted in the middle, and one that slips fills the c
   expect not slipping.is_held and slipping.summary == "The 2:1 beat slips by 2.0 turns."
 }
 
+test "moons that draw level aren't charted as held, however close they stay" {
+  expect not of(readings([(-1080, -1080), (0, 0)]), :horseshoe).is_held
+}
+
 expect of([], :horseshoe).points.is_empty() and laps([]) is none
