@@ -18,6 +18,16 @@ test "days pass at the chosen speed, and not while the sky is paused" {
   expect day(tab) == 162
 }
 
+test "the sky waits while its tab is hidden, and doesn't race to catch up" {
+  tab = open_page()
+  wait(1s)
+  tab.hide()
+  wait(10m)
+  tab.show()
+  wait(1500ms)
+  expect day(tab) == 146
+}
+
 test "the sky starts paused for someone who has asked for less motion" {
   tab = open_blank_tab()
   tab.set_reduced_motion(true)
