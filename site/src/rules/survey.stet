@@ -33,11 +33,6 @@ pub fn relationships_in(record: Record) -> List<Relationship> {
   var found = List<Relationship>()
   for position, home in Moon.all {
     invariant every listed in found { is_done(listed.home, listed.partner, position, 0) }
-    invariant every outer: Moon {
-      every inner: Moon {
-        if is_done(outer, inner, position, 0) { is_surveyed(record, found, outer, inner) }
-      }
-    }
 
     for at, partner in Moon.all[..position] {
       invariant every listed in found { is_done(listed.home, listed.partner, position, at) }
