@@ -14,7 +14,11 @@ It's written in Stet, whose pages are experimental, and has been tried only in C
 
 ## The rules
 
-**Changing the viewpoint never changes the motion.** The compiler checks that only the clock moves the moons, and that only the time controls call for a change of speed or a pause (app.stet). A page test compares a visitor who keeps changing the view with one who sits still.
+**Changing the viewpoint never changes the motion.** app.stet and package.stet keep the two apart.
+
+- The compiler checks that only the clock's task runs the sky on once it's made, and that only the time controls call for a change of speed or a pause. Neither can use any of the page's files but the rules and the motion, so neither can read the viewpoint.
+- It also checks that other files call just three of motion.stet's functions. It's proved that all three leave the sky as it was.
+- That doesn't cover what motion.stet's own tasks do, such as the clock's rate, or a viewpoint that's passed to them by way of the browser or a var in rules/. Those are only tested. Page tests compare a visitor who sits still with one who changes the view, taps the sky, zooms, walks to the far side, and uses the field guide, a lead and the logbook.
 
 **A relationship is credited only when the recorded angles bear it out.** The record has each moon's angle four times a day, for the last 144 days. bond.stet says what has to be true of it:
 
@@ -23,13 +27,25 @@ It's written in Stet, whose pages are experimental, and has been tried only in C
 - In a *rhythm* of p:q, the two numbers differ, and q times the partner's angle less p times the home moon's never varies by a whole turn.
 - In each case, the record covers at least three laps, or three rounds of the rhythm.
 
-It's proved that the logbook takes a new pair exactly when that holds, and that no record bears out two different names for what the partner is doing. Measuring the angles, and handing the right pair's to the logbook, are only tested.
+These are proved:
+
+- The logbook takes a new pair exactly when that holds, and no record bears out two different names for what the partner is doing.
+- Each moon's measured angle is recorded as its own, adding a reading rewrites no earlier one, and a pair is judged by its own two moons' angles, the right way round.
+- A name is borne out from one moon exactly when its converse is from the other: 3:2 and 2:3, ahead and behind, or a horseshoe from both.
+- The page judges every proposal by the record that it took from the sky for that proposal, and answers with the logbook's verdict. It calls for erasing only after a yes.
+- The chart never shows a true name as slipping, or one that's refused for slipping or passing as held. Its line and its caption are only tested.
+
+The compiler checks that only the sky writes a record, and that only `propose` and `erase` in discoveries.stet save anything. No claim sees into the browser's storage, so it's only tested that what `propose` saves is the logbook that it judged. Measuring the angles, the numbers in the first list, and turning the form's answers into a name are only tested too.
 
 **Rhythms are whole-number ratios in lowest terms.** It's proved that every ratio is in lowest terms, and that reducing one keeps its proportion. Its wording on the page is only tested.
 
-**Each pair is logged once.** It's proved that no logbook holds a pair twice, from either of its moons, and that proposing a name leaves the earlier entries as they were.
+**Each pair is logged once.** It's proved that no logbook holds a pair twice, from either of its moons, or pairs a moon with itself, and that none of a logbook's methods drops or rewrites an entry.
 
-The gravity, the views, the charts and the saving are only tested. One test samples 20,000 days, and always finds the same seventeen relationships. The notes' pitches are tested, but no test hears them. A saved logbook is refused if it repeats a pair or has an unreduced ratio, but its entries aren't judged again.
+**The total and the leads cover all that there is to find.** It's proved that the survey lists exactly the pairs that a record bears out from either moon, once each, and that those left to find are the ones that aren't logged. The page surveys only the opening record. It's only tested that this has seventeen, and that later records have the same ones, by sampling 20,000 days. So are the tally and the choice of a lead.
+
+**A saved logbook is checked as it's read.** It's refused whole if it repeats a pair, pairs a moon with itself, or has a ratio that's unreduced or 1:1. Its entries aren't judged again, since the records that they were judged by are gone. So a false entry that's written by hand is still listed, but counts toward the total only if its pair is one of the seventeen.
+
+The gravity, the views and the saving are only tested. The notes' pitches are tested, but no test hears them. The proofs are about calls that return, and those about the page's state rest on Stet's experimental model of a page.
 
 ## What was decided
 
@@ -42,7 +58,7 @@ The gravity, the views, the charts and the saving are only tested. One test samp
 
 ## The code
 
-In site/src, rules/ has the gravity, the camera, the judging and the logbook, with no vars or views. state/ holds the running sky, the viewpoint and the saved logbook. draw/ paints the canvas, and views/ has the markup.
+In site/src, rules/ has the gravity, the camera, the judging and the logbook, with no vars or views. state/ holds the running sky, the viewpoint and the saved logbook. draw/ paints the canvas, and views/ has the markup. time_controls.stet stands outside views/, so that it can't read the viewpoint.
 
 The page uses Stet's look, icons, tabs, dialog, extra/gestures and the buttons of extra/zoomable. These parts were left:
 
