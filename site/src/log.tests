@@ -94,11 +94,22 @@ test "a saved logbook that pairs a moon with itself is neither listed nor counte
   expect entries(tab) == "" and text_of(tab, ".tally") == "0 of 17"
 }
 
-test "a saved pair that isn't one of the seventeen doesn't count toward them" {
+test "a saved pair that isn't one of the seventeen is neither listed nor counted" {
   tab = open_page()
   tab.store(:local, "logbook", saved_horseshoe("jig", "hora"))
   log_rhythm(tab, "Samba", 2, "Pavane", 1)
-  expect entries(tab)
-    == "Samba makes 2 laps to Pavane's 1.|Hora trades lanes with Jig each time that they meet."
+  expect entries(tab) == "Samba makes 2 laps to Pavane's 1."
   expect text_of(tab, ".tally") == "1 of 17"
+}
+
+test "a saved name that the angles don't bear out isn't credited, and doesn't use up its pair" {
+  tab = open_page()
+  wrong = saved_horseshoe("bolero", "polka")
+  tab.store(:local, "logbook", wrong)
+  if each(false, true) { tab.reload() }
+  expect text_of(tab, ".tally") == "0 of 17"
+  log_rhythm(tab, "Polka", 3, "Bolero", 2)
+  tab.reload()
+  expect entries(tab) == "Polka makes 3 laps to Bolero's 2."
+  expect tab.stored(:local, "logbook.replaced") == wrong
 }
