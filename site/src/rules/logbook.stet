@@ -39,6 +39,23 @@ fn is_same_pair(a: Entry, b: Entry) -> Bool {
 
 pub fn Logbook.new() -> Logbook { Logbook { entries: [] } }
 
+// Saved text may have been written by hand, or when the moons had other orbits.
+pub fn from_saved(text: Str, record: Record) -> Logbook? {
+  spec saved = json.try_decode<Logbook>(text)
+  claim (result is none) == (saved is none)
+
+  // Nothing false is credited, and nothing true is lost.
+  claim if saved is some(written) and result is some(book) {
+    book.entries == written.entries.filter(entry => is_borne_out(entry.relationship, record))
+  }
+
+  json.try_decode<Logbook>(text)
+}
+
+spec fn is_borne_out(relationship: Relationship, record: Record) -> Bool {
+  bears_out(record.between(relationship.home, relationship.partner), relationship.bond)
+}
+
 pub fn Logbook.entry_for(self, a: Moon, b: Moon) -> Entry? {
   @entries.first_where(entry => entry.relationship.joins(a, b))
 }
@@ -48,8 +65,7 @@ pub type Outcome = credited | already_logged | doubted(Doubt)
 pub fn Logbook.propose(edit self, proposed: Relationship, record: Record, day: Int) -> Outcome {
   spec entry = Entry { relationship: proposed, day }
   spec is_new = every logged in old @entries { not is_same_pair(logged, entry) }
-  spec is_true = bears_out(record.between(proposed.home, proposed.partner), proposed.bond)
-  claim (result is :credited) == (is_new and is_true)
+  claim (result is :credited) == (is_new and is_borne_out(proposed, record))
   claim (result is :already_logged) == not is_new
   claim if result is :credited {
     @entries == old @entries + [entry]

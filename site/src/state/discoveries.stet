@@ -5,12 +5,16 @@ import ../rules/record { Record }
 import ../rules/survey { Relationship }
 import ./motion
 
-live saved = storage.slot("logbook", Logbook())
+// This is the same on every visit, so a saved entry always gets the same verdict.
+var opening_record = motion.record
+
+live saved =
+  storage.slot("logbook", Logbook(), from_text: text => logbook.from_saved(text, @opening_record))
 
 pub live book = @saved.value
 
-// This is only for counts and hints. A name is always judged by the record as it is at the time.
-pub var findable = survey.relationships_in(motion.record)
+// This is only for counts and hints. A new name is judged by the record as it is at the time.
+pub var findable = survey.relationships_in(@opening_record)
 pub live missing = @book.missing(@findable)
 
 // This isn't the number of entries, since a logbook that was edited by hand may hold other pairs.
