@@ -8,7 +8,7 @@ import ./verdict { Doubt }
 
 pub data Entry { relationship: Relationship, day: Int }
 
-// Other files can't write `entries`, so `propose` is the only way to add one.
+// Other files can't write `entries`, so an entry comes in by `propose` or `from_saved`.
 pub type Logbook { pub readonly entries: List<Entry> }
   // Each pair is logged once, whichever of its moons it was seen from.
   // allow(slow-guard): twelve moons make only 66 pairs.
@@ -49,7 +49,13 @@ pub fn from_saved(text: Str, record: Record) -> Logbook? {
     book.entries == written.entries.filter(entry => is_borne_out(entry.relationship, record))
   }
 
-  json.try_decode<Logbook>(text)
+  written = try json.try_decode<Logbook>(text)
+  Logbook {
+    entries: written.entries.filter(entry => {
+      Relationship { home, partner, bond } = entry.relationship
+      verdict.doubt(record.between(home, partner), bond) is none
+    }),
+  }
 }
 
 spec fn is_borne_out(relationship: Relationship, record: Record) -> Bool {

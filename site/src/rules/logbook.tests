@@ -72,3 +72,11 @@ test "a saved logbook can't pair a moon with itself, or have a rhythm of 1:1" {
   expect can_read([sound, saved_entry("pavane", "samba", 2, 1)])
   expect not can_read([impossible]) and not can_read([sound, impossible])
 }
+
+test "all that's logged late in one visit is still there at the start of the next" {
+  var late = Sky(), book = Logbook()
+  late.run(1000.0)
+  for found in survey.relationships_in(late.record) { _ = book.propose(found, late.record, 1144) }
+  expect book.entries.size == 17
+  expect from_saved(json.encode(book), Sky().record) == book
+}

@@ -16,8 +16,6 @@ pub live book = @saved.value
 // This is only for counts and hints. A new name is judged by the record as it is at the time.
 pub var findable = survey.relationships_in(@opening_record)
 pub live missing = @book.missing(@findable)
-
-// This isn't the number of entries, since a logbook that was edited by hand may hold other pairs.
 pub live tally = @findable.size - @missing.size
 
 pub fn erase() { @saved.set(Logbook()) }
