@@ -74,6 +74,17 @@ test "a damaged logbook gives way to a new one" {
   expect text_of(tab, ".tally") == "1 of 17"
 }
 
+test "a visitor whose logbook can't be read is told so, until she has started another" {
+  tab = open_page()
+  tab.store(:local, "logbook", "[oops")
+  tab.reload()
+  expect text_of(tab, ".desk [role=alert]")
+    == "Your saved logbook can't be read. The next relationship that you log will replace it."
+  log_rhythm(tab, "Polka", 3, "Bolero", 2)
+  expect text_of(tab, ".desk [role=alert]") == ""
+  expect tab.stored(:local, "logbook.unread") == "[oops"
+}
+
 fn saved_horseshoe(home: Str, partner: Str) -> Text {
   json.fill(
     `{"entries":[{"relationship":{"home":?,"partner":?,"bond":"horseshoe"},"day":150}]}`,
