@@ -85,6 +85,27 @@ test "a visitor whose logbook can't be read is told so, until she has started an
   expect tab.stored(:local, "logbook.unread") == "[oops"
 }
 
+test "however one entry is damaged, another never vanishes without a word" {
+  set_time_limit(120s)
+  tab = open_page()
+  log_rhythm(tab, "Polka", 3, "Bolero", 2)
+  log_rhythm(tab, "Minuet", 5, "Waltz", 4)
+  saved = tab.stored(:local, "logbook") else panic("nothing was saved")
+  for damaged in [
+    saved.first_bytes(saved.size - 9),
+    saved.replace("minuet", "foxtrot"),
+    saved.replace("minuet", "waltz"),
+    saved.replace("minuet", "hora"),
+    saved.replace("minuet", "polka").replace("waltz", "bolero"),
+    saved.replace(":5", ":8"),
+  ] {
+    tab.store(:local, "logbook", damaged)
+    tab.reload()
+    is_kept = entries(tab) == "Polka makes 3 laps to Bolero's 2."
+    expect is_kept != tab.is_visible(css(".desk [role=alert]"))
+  }
+}
+
 fn saved_horseshoe(home: Str, partner: Str) -> Text {
   json.fill(
     `{"entries":[{"relationship":{"home":?,"partner":?,"bond":"horseshoe"},"day":150}]}`,
