@@ -43,7 +43,7 @@ The compiler checks that only the sky writes a record, and that only `propose` a
 
 **The total and the leads cover all that there is to find.** It's proved that the survey lists exactly the pairs that a record bears out from either moon, once each, and that those left to find are the ones that aren't logged. The page surveys only the opening record. It's only tested that this has seventeen, and that later records have the same ones, by sampling 20,000 days. So are the tally and the choice of a lead.
 
-**A saved logbook is checked as it's read.** It's refused whole if it repeats a pair, pairs a moon with itself, or has a ratio that's unreduced or 1:1. Otherwise its entries are judged again, and it's proved that just those that are borne out are kept. It's only tested that the page reads it that way, by the opening record, which is the same on every visit. The next save moves the old text to the key "logbook.replaced", or to "logbook.unread" if it was refused.
+**A saved logbook is checked as it's read.** It's refused whole, and the visitor is told, if it's garbled, repeats a pair, pairs a moon with itself, or has a ratio that's unreduced or 1:1. Otherwise its entries are judged again, and it's proved that just those that are borne out are kept. It's only tested that the page reads it that way, by the opening record, which is the same on every visit. The next save moves the old text to the key "logbook.replaced", or to "logbook.unread" if it was refused.
 
 The gravity, the views and the saving are only tested. The notes' pitches are tested, but no test hears them. The proofs are about calls that return, and those about the page's state rest on Stet's experimental model of a page.
 

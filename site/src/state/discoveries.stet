@@ -12,6 +12,7 @@ live saved =
   storage.slot("logbook", Logbook(), from_text: text => logbook.from_saved(text, @opening_record))
 
 pub live book = @saved.value
+pub live is_unreadable = @saved.is_unreadable
 
 // This is only for counts and hints. A new name is judged by the record as it is at the time.
 pub var findable = survey.relationships_in(@opening_record)

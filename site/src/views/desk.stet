@@ -29,6 +29,11 @@ pub view Desk() {
       }
     </tabs.Tabs>
     <tabs.Panel id="desk" class="leaf">
+      if discoveries.is_unreadable {
+        <p class="alert warning" role="alert">
+          "Your saved logbook can't be read. The next relationship that you log will replace it."
+        </p>
+      }
       if discoveries.missing.is_empty() {
         <div class="credit">
           <h3>"The dance card is full"</h3>
