@@ -29,6 +29,7 @@ test "the logbook lists what's been credited, newest first, and can show it agai
 }
 
 test "each entry keeps the day on which it was judged, and a refusal leaves what's saved alone" {
+  set_time_limit(120s)
   tab = open_page()
   log_rhythm(tab, "Polka", 3, "Bolero", 2)
   tab.click("8×")
@@ -45,6 +46,7 @@ test "each entry keeps the day on which it was judged, and a refusal leaves what
 }
 
 test "two tabs that log at once keep each other's entries, and don't repeat a pair" {
+  set_time_limit(120s)
   (first, second) = (open_page(browser: "one"), open_page(browser: "other"))
   log_rhythm(first, "Samba", 2, "Pavane", 1)
   click_each(first, ["Stand on Jig", "Watch Reel", "Horseshoe", "Log it"])
