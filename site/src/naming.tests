@@ -49,6 +49,13 @@ test "a rhythm is refused if it's the wrong way up, or only close" {
   expect text_of(tab, ".objection").starts_with("That beat slips.")
 }
 
+test "a wrong rhythm of slow moons is refused for slipping, and not for want of laps" {
+  tab = open_page()
+  log_rhythm(tab, "Waltz", 7, "Pavane", 5)
+  expect text_of(tab, "figcaption") == "The 7:5 beat slips by 4.6 turns."
+  expect text_of(tab, ".objection").starts_with("That beat slips.")
+}
+
 test "each wrong name gets its own reason, which goes when the name is changed" {
   tab = open_page()
   click_each(tab, ["Stand on Bolero", "Watch Conga", "Horseshoe", "Log it"])
