@@ -34,6 +34,16 @@ pub spec fn bears_out(readings: [Reading], bond: Bond) -> Bool {
   }
 }
 
+// The moons have done something that this relationship forbids, which more readings can't undo.
+pub spec fn rules_out(readings: [Reading], bond: Bond) -> Bool {
+  gaps = gaps_of(readings)
+  match bond {
+    :horseshoe => not never_pass(gaps)
+    :tadpole(side) => not never_pass(gaps) or not keeps_to(gaps, side)
+    :rhythm(ratio) => not keep_time(readings, ratio)
+  }
+}
+
 spec fn gaps_of(readings: [Reading]) -> [Int] {
   readings.map(reading => reading.partner - reading.home)
 }

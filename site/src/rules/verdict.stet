@@ -1,7 +1,7 @@
 // Holds a proposed relationship against the recorded angles.
 import ./bond {
-  Bond, Reading, Side, bears_out, grows, half_turn, horseshoe_swing, least_repeats, shrinks,
-  tadpole_swing, turn,
+  Bond, Reading, Side, bears_out, grows, half_turn, horseshoe_swing, least_repeats, rules_out,
+  shrinks, tadpole_swing, turn,
 }
 import ./ratio { Laps, Ratio }
 
@@ -11,6 +11,9 @@ pub type Doubt = too_short | they_pass | both_sides | other_side | small_swing |
 // Returns none if the readings bear the relationship out.
 pub fn doubt(readings: [Reading], proposed: Bond) -> Doubt? {
   claim (result is none) == bears_out(readings, proposed)
+
+  // Nobody is left waiting for more laps when the name is already known to be wrong.
+  claim if result == :too_short { not rules_out(readings, proposed) }
 
   match proposed {
     :horseshoe => doubt_horseshoe(readings)
