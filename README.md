@@ -33,6 +33,7 @@ These are proved:
 - Each moon's measured angle is recorded as its own, adding a reading rewrites no earlier one, and a pair is judged by its own two moons' angles, the right way round.
 - A name is borne out from one moon exactly when its converse is from the other: 3:2 and 2:3, ahead and behind, or a horseshoe from both.
 - The page judges every proposal by the record that it took from the sky for that proposal, and answers with the logbook's verdict. It calls for erasing only after a yes.
+- A name is refused for want of laps only if the moons have done nothing to rule it out. The other reasons for a refusal are only tested.
 - The chart never shows a true name as slipping, or one that's refused for slipping or passing as held. Its line and its caption are only tested.
 
 The compiler checks that only the sky writes a record, and that only `propose` and `erase` in discoveries.stet save anything. No claim sees into the browser's storage, so it's only tested that what `propose` saves is the logbook that it judged. Measuring the angles, the numbers in the first list, and turning the form's answers into a name are only tested too.

@@ -28,3 +28,13 @@ test "the same seventeen relationships hold for 20,000 days, and no others appea
     sky.run(137.0)
   }
 }
+
+test "the record is long enough to settle every name for every pair" {
+  record = Sky().record
+  for home in Moon.all {
+    for partner in Moon.all {
+      readings = record.between(home, partner)
+      expect every_bond().all(name => verdict.doubt(readings, name) != :too_short)
+    }
+  }
+}

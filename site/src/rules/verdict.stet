@@ -24,28 +24,28 @@ pub fn doubt(readings: [Reading], proposed: Bond) -> Doubt? {
 
 fn doubt_horseshoe(readings: [Reading]) -> Doubt? {
   gaps = gaps_in(readings)
-  if not is_long_enough(readings, 1, 1) { return :too_short }
   if do_pass(gaps) { return :they_pass }
+  if not is_long_enough(readings, 1, 1) { return :too_short }
   if not does_swing(gaps, horseshoe_swing) { return :small_swing }
   none
 }
 
 fn doubt_tadpole(readings: [Reading], side: Side) -> Doubt? {
   gaps = gaps_in(readings)
-  if not is_long_enough(readings, 1, 1) { return :too_short }
   if do_pass(gaps) { return :they_pass }
   if not gaps.all(gap => is_on(side, gap)) {
     return if gaps.any(gap => is_on(side, gap)) { :both_sides } else { :other_side }
   }
 
+  if not is_long_enough(readings, 1, 1) { return :too_short }
   if not does_swing(gaps, tadpole_swing) { return :small_swing }
   none
 }
 
 fn doubt_rhythm(readings: [Reading], ratio: Ratio) -> Doubt? {
   if ratio.partner == ratio.home { return :same_pace }
-  if not is_long_enough(readings, ratio.partner, ratio.home) { return :too_short }
   if spread(beats_in(readings, ratio)) >= turn { return :slips }
+  if not is_long_enough(readings, ratio.partner, ratio.home) { return :too_short }
   none
 }
 
