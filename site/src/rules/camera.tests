@@ -63,3 +63,21 @@ test "only the moons that share an orbit have a lane to widen" {
   sharing = Moon.all.filter(moon => shared_lane(sky, from(moon, :turning)) is not none)
   expect sharing == [:jig, :reel, :bolero, :galop, :conga]
 }
+
+// Whether the whole of these moons' trails is in view, once the camera has settled.
+fn shows(sky: Sky, viewpoint: Viewpoint, moons: [Moon]) -> Bool {
+  var camera = Camera()
+  camera.follow(sky, viewpoint, 0.0, is_instant: true)
+  frames = camera.frames(sky)
+  every moon in moons {
+    every age, frame in frames {
+      camera.place(sky.seen(moon, age), frame).length() <= camera.reach
+    }
+  }
+}
+
+test "from Bolero's widened lane, Waltz stays in view" {
+  var viewpoint = from(:bolero, :turning)
+  viewpoint.watch(:waltz)
+  expect shows(Sky(), viewpoint, [:waltz])
+}
