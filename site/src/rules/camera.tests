@@ -81,3 +81,20 @@ test "from Bolero's widened lane, Waltz stays in view" {
   viewpoint.watch(:waltz)
   expect shows(Sky(), viewpoint, [:waltz])
 }
+
+test "every view fits the chosen moons, and zooms out to fit them all" {
+  set_time_limit(120s)
+  sky = Sky()
+  (mode, widens_lane): (Mode, Bool) =
+    each((:above, true), (:pinned, true), (:turning, true), (:turning, false))
+  for home in Moon.all {
+    for partner in Moon.all {
+      var viewpoint = from(home, mode)
+      viewpoint.widens_lane = widens_lane
+      viewpoint.watch(partner)
+      expect shows(sky, viewpoint, [home, partner])
+      viewpoint.zoom_by(0.0, least_zoom(sky, viewpoint))
+      expect viewpoint.zoom <= 1.0 and shows(sky, viewpoint, Moon.all)
+    }
+  }
+}
