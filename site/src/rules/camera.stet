@@ -96,17 +96,19 @@ fn reach_for(sky: Sky, viewpoint: Viewpoint) -> F64 {
   match viewpoint.mode {
     :above => whole_system
     :pinned => own + other
-    :turning | :surface => min(max(own, other) * 1.22, whole_system)
+    :turning | :surface => min(max(own, other) * 1.22, system_radius(sky, viewpoint))
   }
+}
+
+// A widened lane pushes out every orbit beyond it.
+fn system_radius(sky: Sky, viewpoint: Viewpoint) -> F64 {
+  is_widened = viewpoint.widens_lane and shared_lane(sky, viewpoint) is not none
+  if is_widened { whole_system * (1.0 + lane_push) } else { whole_system }
 }
 
 // The zoom at which every moon is in view.
 pub fn least_zoom(sky: Sky, viewpoint: Viewpoint) -> F64 {
-  var everything = whole_system
-  if viewpoint.widens_lane and shared_lane(sky, viewpoint) is not none {
-    everything *= 1.0 + lane_push
-  }
-
+  var everything = system_radius(sky, viewpoint)
   if viewpoint.mode == :pinned and viewpoint.home is some(home) { everything += sky.lane(home).1 }
   reach_for(sky, viewpoint) / everything
 }
