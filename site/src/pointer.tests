@@ -1,5 +1,6 @@
 import test_tabs { css, wait }
 import ./helpers { chosen, click_each, click_sky, color_from_middle, open_page }
+import ./rules/sky { Sky }
 
 with test_tabs
 
@@ -16,6 +17,18 @@ test "a click on an orbit stands on its moon, and a click on a figure watches it
   wait(3s)
   click_sky(tab, 0.0, -305.0)
   expect chosen(tab) == "Pavane|Minuet"
+}
+
+test "a click on a fast moon's trail picks it, even halfway between two of its fixes" {
+  tab = open_page()
+  click_each(tab, ["Pause", "Zoom in", "Zoom in"])
+  wait(3s)
+
+  // Polka was last at its fastest 70 ticks ago. A unit is now 276 pixels.
+  opening = Sky()
+  halfway = (opening.seen(:polka, 70).position() + opening.seen(:polka, 71).position()) / 2.0
+  click_sky(tab, 276.0 * halfway.x, -276.0 * halfway.y)
+  expect chosen(tab) == "Polka"
 }
 
 test "a touch that's interrupted picks nothing, and the next one works" {
