@@ -42,3 +42,25 @@ test "a moon comes before a trail, and empty sky picks nothing" {
   expect moon_at(targets, Vector { x: 200.0 }) == :reel
   expect moon_at(targets, Vector { x: 50.0 }) is none
 }
+
+test "a trail can be hit from within 12 pixels of any part of it, and no farther" (
+  length: u8,
+  degrees: u16,
+  along: u8,
+) {
+  forward = Vector.polar(1.0, F64(degrees).to_radians())
+  sideways = Vector { x: -forward.y, y: forward.x }
+  start = Vector { x: 900.0, y: 700.0 }
+  end = start + forward * F64(length)
+  targets = [Target { moon: :jig, at: Vector {}, radius: 5.0, trail: [start, end] }]
+  between = start + (end - start) * (F64(along) / 255.0)
+  for (point, away) in [
+    (between, sideways),
+    (between, -sideways),
+    (start, -forward),
+    (end, forward),
+  ] {
+    expect moon_at(targets, point + away * 11.9) == :jig
+    expect moon_at(targets, point + away * 12.1) is none
+  }
+}
