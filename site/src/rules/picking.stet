@@ -15,7 +15,20 @@ pub fn moon_at(targets: [Target], tap: Vector) -> Moon? {
 }
 
 fn distance_to(trail: [Vector], tap: Vector) -> F64 {
-  trail.map(point => (point - tap).length()).min() else F64.infinity()
+  var least = F64.infinity()
+  for at in 1..trail.size {
+    least = min(least, (nearest_between(trail[at - 1], trail[at], tap) - tap).length())
+  }
+
+  least
+}
+
+// The point of a straight stroke that's nearest to the tap.
+fn nearest_between(start: Vector, end: Vector, tap: Vector) -> Vector {
+  stroke = end - start
+  along = (tap - start).dot(stroke)
+  if along <= 0.0 { return start }
+  start + stroke * min(along / stroke.dot(stroke), 1.0)
 }
 
 fn nearest(targets: [Target], limit: F64, distance: fn(Target) -> F64) -> Moon? {
