@@ -31,6 +31,16 @@ test "a click on a fast moon's trail picks it, even halfway between two of its f
   expect chosen(tab) == "Polka"
 }
 
+test "from the surface, a click picks a moon that's in sight, and not one behind the planet" {
+  tab = open_page()
+  click_each(tab, ["Pause", "Stand on Jig", "Watch Hora", "Surface"])
+  wait(1s)
+  click_sky(tab, 0.0, -117.0)
+  expect chosen(tab) == "Jig|Hora"
+  click_sky(tab, 303.0, 70.0)
+  expect chosen(tab) == "Jig|Bolero"
+}
+
 test "a touch that's interrupted picks nothing, and the next one works" {
   tab = open_page()
   tab.click("Pause")
