@@ -49,11 +49,21 @@ pub fn draw(pen: Pen, size: Vector, sky: Sky, viewpoint: Viewpoint, spin: F64) -
 }
 
 fn Scene.targets(self) -> List<Target> {
-  Moon.all.filter(moon => moon != @home and @sight(moon).is_up()).map(moon => {
+  Moon.all.filter(moon => @is_in_sight(moon)).map(moon => {
     Sighting { angle, distance } = @sight(moon)
     Target { moon, at: @place(angle), radius: @pixels(moon.radius, distance) }
   })
 }
+
+fn Scene.is_in_sight(self, moon: Moon) -> Bool {
+  (seen, globe) = (@sight(moon), @sight_planet())
+  apart = (@place(seen.angle) - @place(globe.angle)).length()
+  is_covered = seen.distance > globe.distance
+    and apart + @pixels(moon.radius, seen.distance) < @pixels(planet_radius, globe.distance)
+  moon != @home and seen.is_up() and not is_covered
+}
+
+fn Scene.sight_planet(self) -> Sighting { horizon.sight(@sky.now(@home), @face, Vector {}) }
 
 fn Scene.sight(self, moon: Moon, age: Int = 0) -> Sighting {
   horizon.sight_moon(@sky, @home, @face, moon, age: age)
@@ -98,7 +108,7 @@ fn Scene.draw_ghosts(self, pen: Pen, partner: Moon) {
 
 // Nearer things are painted over farther ones.
 fn Scene.draw_bodies(self, pen: Pen, partner: Moon?) {
-  toward_planet = horizon.sight(@sky.now(@home), @face, Vector {})
+  toward_planet = @sight_planet()
   var others = Moon.all.filter(moon => moon != @home)
   others.sort_with((a, b) => @sight(a).distance > @sight(b).distance)
   beyond = others.count(moon => @sight(moon).distance > toward_planet.distance)
