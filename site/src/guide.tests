@@ -28,6 +28,26 @@ test "a visitor who would see only a circle is offered the other moon" {
   expect not tab.is_visible("Change places")
 }
 
+test "the focus stays in the page when a button goes as it's pressed" {
+  set_time_limit(120s)
+  tab = open_page()
+  for button in [
+    css(".guide button", showing: "Tadpole"),
+    "Tadpole",
+    "Log it",
+    "Stand on Polka",
+    "Change places",
+    css("[role=tab]", showing: "Logbook"),
+    css(".entries button"),
+    css("[role=tab]", showing: "Logbook"),
+    "Start a new logbook",
+    "Erase",
+  ] {
+    tab.press_in(button, "enter")
+    expect tab.count(css("main :focus")) == 1
+  }
+}
+
 // Names the pair as a visitor would, from the lap counts.
 fn name_the_pair(tab: BrowserTab) {
   moons = tab.texts(css(".moons [aria-pressed=true]"))
