@@ -27,6 +27,7 @@ body { background: var(--night) }
   z-index: 1;
   inset: 1.1rem auto auto 1.4rem;
   max-width: 17rem;
+  outline: none;
   pointer-events: none;
   text-shadow: 0 0 8px var(--night), 0 0 3px var(--night);
 }

@@ -32,7 +32,8 @@ claim before discoveries.erase() { dialog.confirm returned true }
 view Page() {
   <main class="observatory dark">
     <section class="stage" aria-label="The sky">
-      <header><h1>"Stand on Any Moon"</h1><Caption/></header>
+      // This takes the focus when the caption's button goes.
+      <header tabindex="-1"><h1>"Stand on Any Moon"</h1><Caption/></header>
       <div class="window"><Stage/><ViewOptions/></div>
       <footer><ModeControls/><TimeControls/></footer>
     </section>
