@@ -14,12 +14,15 @@ limits site
   only site/src/views/ may use site/src/state/observer.stet
   only site/src/app may use site/src/time_controls.stet
 
+  // app.stet draws the time controls, so it can't read a value from views/ to pass to them.
+  only site/src/views/ may use site/src/views/ except site/src/views/caption.Caption, site/src/views/caption.ViewOptions, site/src/views/controls.ModeControls, site/src/views/desk.Desk, site/src/views/stage.Stage
+
   // There's one sky, so no view can show or judge another.
   only site/src/state/motion may use site/src/rules/sky.Sky.new
 
   // A relationship is credited only by the recorded angles, so only the sky writes a record, and
   // only one file keeps a logbook.
   only site/src/rules/sky may use site/src/rules/record.Record.new, site/src/rules/record.Record.add
-  only site/src/state/discoveries may use Storage, site/src/rules/logbook.Logbook.new, site/src/rules/logbook.Logbook.propose
+  only site/src/state/discoveries may use Storage, site/src/rules/logbook.Logbook.new, site/src/rules/logbook.Logbook.propose, site/src/rules/logbook.from_saved
 
 ui site/

@@ -21,6 +21,9 @@ claim never uses motion.play_or_pause except [TimeControls]
 // The logbook changes only by a proposal, or by erasing it.
 claim never uses Storage.set except [discoveries.propose, discoveries.erase]
 
+// A proposal can't save an empty logbook in place of the visitor's.
+claim never uses Logbook.new except [discoveries.saved, discoveries.erase]
+
 // Every proposal is judged by the sky's record as it is then, and is dated that day.
 claim before Logbook.propose(_, _, record, day) {
   any discoveries.current_evidence returned evidence { evidence == (record, day) }
