@@ -18,6 +18,17 @@ test "days pass at the chosen speed, and not while the sky is paused" {
   expect day(tab) == 162
 }
 
+test "¼× and 3× are what they say, and choosing a speed doesn't end a pause" {
+  set_time_limit(120s)
+  (speed, days) = each(("¼×", 1), ("3×", 13))
+  tab = open_page()
+  click_each(tab, ["Pause", speed])
+  wait(1s)
+  tab.click("Play")
+  wait(4500ms)
+  expect day(tab) == 144 + days
+}
+
 test "the sky waits while its tab is hidden, and doesn't race to catch up" {
   tab = open_page()
   wait(1s)
