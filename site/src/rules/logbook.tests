@@ -80,3 +80,14 @@ test "all that's logged late in one visit is still there at the start of the nex
   expect book.entries.size == 17
   expect from_saved(json.encode(book), Sky().record) == book
 }
+
+test "a saved entry of each kind is kept, and the false one among them is left out" {
+  saved = `{"entries":[`
+    + `{"relationship":{"home":"jig","partner":"reel","bond":"horseshoe"},"day":144},`
+    + `{"relationship":{"home":"bolero","partner":"conga","bond":{"tadpole":"ahead"}},"day":145},`
+    + `{"relationship":{"home":"bolero","partner":"galop","bond":{"tadpole":"ahead"}},"day":146},`
+    + saved_entry("polka", "bolero", 2, 3)
+    + "]}"
+  expect from_saved(saved, Sky().record) is some(book)
+    and book.entries.map(entry => entry.day) == [144, 146, 150]
+}
