@@ -2,7 +2,7 @@
 
 Twelve moons circle a ringed planet. Pin the view to one, let it turn with that moon's orbit, and the same trails redraw themselves as horseshoes, tadpoles and flowers. There are seventeen relationships to find.
 
-1. **Stand on a moon,** by clicking it, its trail or its name. *Pinned* keeps it in the middle. *Turning* holds it on a line below the planet, along which it slides if its orbit is oval. *Surface* puts you on the ground, on either side of the moon.
+1. **Stand on a moon,** by clicking it, its trail or its name in the panel. *Pinned* keeps it in the middle. *Turning* holds it on a line below the planet, along which it slides if its orbit is oval. *Surface* puts you on the ground, on either side of the moon.
 2. **Watch another.** You get its whole trail, a count of both moons' laps and a chart of the angle between them. You can hear their laps too.
 3. **Name what you see,** and log it. The logbook stays in your browser. If you're stuck, ask for a lead.
 
@@ -12,13 +12,22 @@ It's written in Stet, whose pages are experimental, and has been tried only in C
     stet test           # the page tests need Chromium
     stet prove
 
+## Open questions
+
+- **Should two moons be credited when they only keep time with a third?** They are, since the angles alone decide. In eight of the seventeen, such as Galop and Conga, neither moon pulls on the other.
+- **Should a rhythm have to swing back, as a tadpole does?** It needn't, so a near miss that drifts by 359° in 144 days would be credited. Today's moons have no such pair.
+- **Should a saved logbook that's refused keep its sound entries?** It doesn't, so one entry that names an unknown moon costs them all.
+- **Should the leads go through all that's left?** They alternate between the first two, until one is logged.
+- **Should a half-made name outlast a look at the logbook?** The form starts again.
+- **Should the clock keep its rate below four frames a second?** It slows, so on a very slow device a view that takes longer to draw would slow the days. The moons' paths are the same.
+
 ## The rules
 
 **Changing the viewpoint never changes the motion.** app.stet and package.stet keep the two apart.
 
-- The compiler checks that only the clock's task runs the sky on once it's made, and that only the time controls call for a change of speed or a pause. Neither can use any of the page's files but the rules and the motion, so neither can read the viewpoint.
+- The compiler checks that only the clock's task runs the sky on once it's made, and that only the time controls call for a change of speed or a pause. Neither can use any of the page's files but the rules and the motion, so neither can read the viewpoint. Nor can app.stet, which draws the controls.
 - It also checks that other files call just three of motion.stet's functions. It's proved that all three leave the sky as it was.
-- That doesn't cover what motion.stet's own tasks do, such as the clock's rate, or a viewpoint that's passed to them by way of the browser or a var in rules/. Those are only tested. Page tests compare a visitor who sits still with one who changes the view, taps the sky, zooms, walks to the far side, and uses the field guide, a lead and the logbook.
+- That doesn't cover what motion.stet's own tasks do, such as the clock's rate, or a viewpoint that's passed along by way of the browser, a view's handler or a var in rules/. Those are only tested. Page tests compare a visitor who sits still with one who changes the view, taps the sky, zooms, walks to the far side, and uses the field guide, a lead and the logbook.
 
 **A relationship is credited only when the recorded angles bear it out.** The record has each moon's angle four times a day, for the last 144 days. bond.stet says what has to be true of it:
 
@@ -36,7 +45,7 @@ These are proved:
 - A name is refused for want of laps only if the moons have done nothing to rule it out. The other reasons for a refusal are only tested.
 - The chart never shows a true name as slipping, or one that's refused for slipping or passing as held. Its line and its caption are only tested.
 
-The compiler checks that only the sky writes a record, and that only `propose` and `erase` in discoveries.stet save anything. No claim sees into the browser's storage, so it's only tested that what `propose` saves is the logbook that it judged. Measuring the angles, the numbers in the first list, and turning the form's answers into a name are only tested too.
+The compiler checks that only the sky writes a record, that only `propose` and `erase` in discoveries.stet save anything, and that `propose` doesn't call for a new logbook. No claim sees into the browser's storage, so it's only tested that what `propose` saves is the logbook that it judged. Measuring the angles, the numbers in the first list, and turning the form's answers into a name are only tested too.
 
 **Rhythms are whole-number ratios in lowest terms.** It's proved that every ratio is in lowest terms, and that reducing one keeps its proportion. Its wording on the page is only tested.
 
@@ -44,7 +53,7 @@ The compiler checks that only the sky writes a record, and that only `propose` a
 
 **The total and the leads cover all that there is to find.** It's proved that the survey lists exactly the pairs that a record bears out from either moon, once each, and that those left to find are the ones that aren't logged. The page surveys only the opening record. It's only tested that this has seventeen, and that later records have the same ones, by sampling 20,000 days. So are the tally and the choice of a lead.
 
-**A saved logbook is checked as it's read.** It's refused whole, and the visitor is told, if it's garbled, repeats a pair, pairs a moon with itself, or has a ratio that's unreduced or 1:1. Otherwise its entries are judged again, and it's proved that just those that are borne out are kept. It's only tested that the page reads it that way, by the opening record, which is the same on every visit. The next save moves the old text to the key "logbook.replaced", or to "logbook.unread" if it was refused.
+**A saved logbook is checked as it's read.** It's refused whole, and the visitor is told, if it's garbled, repeats a pair, pairs a moon with itself, or has a ratio that's unreduced or 1:1. Otherwise its entries are judged again, and it's proved that just those that are borne out are kept. It's only tested that the page reads it that way, by the opening record, which is the same on every visit. If anything was left out, the next save keeps the old text under the key "logbook.replaced", or under "logbook.unread" if it was refused.
 
 The gravity, the views and the saving are only tested. The notes' pitches are tested, but no test hears them. The proofs are about calls that return, and those about the page's state rest on Stet's experimental model of a page.
 
@@ -52,7 +61,6 @@ The gravity, the views and the saving are only tested. The notes' pitches are te
 
 - No figure is scripted. Each moon feels the gravity of the planet and of at most one heavy neighbor, since with every tug included, a system this crowded flies apart. Moons don't collide.
 - The recorded angles are mean longitudes, which leave out the hurry and dawdle of an oval orbit.
-- The angles alone decide. So two moons that both keep time with a third can be credited with each other, though neither pulls on the other.
 - A rhythm's numbers go up to 9. A visitor who says 6:4 is credited with 3:2.
 - Every visit starts on day 144 with a full record, so the figures appear at once.
 - Moons are drawn far larger than life, and from the surface the rings are tipped a little. A shared lane is drawn about four times as wide, unless you switch that off.
