@@ -14,7 +14,7 @@ It's written in Stet, whose pages are experimental, and has been tried only in C
 
 ## Open questions
 
-- **Should two moons be credited when they only keep time with a third?** They are, since the angles alone decide. In eight of the seventeen, such as Galop and Conga, neither moon pulls on the other.
+- **Should two moons be credited when they only keep time with a third?** They are, since the angles alone decide. In nine of the seventeen, such as Galop and Conga, neither moon pulls on the other.
 - **Should a rhythm have to swing back, as a tadpole does?** It needn't, so a near miss that drifts by 359° in 144 days would be credited. Today's moons have no such pair.
 - **Should a saved logbook that's refused keep its sound entries?** It doesn't, so one entry that names an unknown moon costs them all.
 - **Should the leads go through all that's left?** They alternate between the first two, until one is logged.

@@ -21,7 +21,7 @@ claim never uses motion.play_or_pause except [TimeControls]
 // The logbook changes only by a proposal, or by erasing it.
 claim never uses Storage.set except [discoveries.propose, discoveries.erase]
 
-// A proposal can't save an empty logbook in place of the visitor's.
+// Only erasing, or having nothing saved, calls for a new logbook. A proposal doesn't.
 claim never uses Logbook.new except [discoveries.saved, discoveries.erase]
 
 // Every proposal is judged by the sky's record as it is then, and is dated that day.
