@@ -14,12 +14,9 @@ It's written in Stet, whose pages are experimental, and has been tried only in C
 
 ## Open questions
 
-- **Should two moons be credited when they only keep time with a third?** They are, since the angles alone decide. In nine of the seventeen, such as Galop and Conga, neither moon pulls on the other.
-- **Should a rhythm have to swing back, as a tadpole does?** It needn't, so a near miss that drifts by 359° in 144 days would be credited. Today's moons have no such pair.
 - **Should a saved logbook that's refused keep its sound entries?** It doesn't, so one entry that names an unknown moon costs them all.
 - **Should the leads go through all that's left?** They alternate between the first two, until one is logged.
 - **Should a half-made name outlast a look at the logbook?** The form starts again.
-- **Should the clock keep its rate below four frames a second?** It slows, so on a very slow device a view that takes longer to draw would slow the days. The moons' paths are the same.
 
 ## The rules
 
@@ -61,8 +58,11 @@ The gravity, the views and the saving are only tested. The notes' pitches are te
 
 - No figure is scripted. Each moon feels the gravity of the planet and of at most one heavy neighbor, since with every tug included, a system this crowded flies apart. Moons don't collide.
 - The recorded angles are mean longitudes, which leave out the hurry and dawdle of an oval orbit.
+- The angles alone decide, so a pair counts even if neither moon pulls on the other. Nine of the seventeen are like that, such as Galop and Conga.
+- A rhythm needn't swing back, so a near miss that drifts by 359° in 144 days would be credited. Today's moons have no such pair.
 - A rhythm's numbers go up to 9. A visitor who says 6:4 is credited with 3:2.
 - Every visit starts on day 144 with a full record, so the figures appear at once.
+- Below four frames a second the days may pass more slowly, but each moon is in the same place on a given day.
 - Moons are drawn far larger than life, and from the surface the rings are tipped a little. A shared lane is drawn about four times as wide, unless you switch that off.
 
 ## The code
