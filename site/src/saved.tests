@@ -1,0 +1,111 @@
+// What the page makes of a saved logbook that has been damaged.
+import json
+import test_tabs { BrowserTab, css }
+import ./helpers { click_each, log_rhythm, open_page, text_of }
+
+with test_tabs
+
+fn rhythm(partner: Str, partner_laps: Int, home_laps: Int, home: Str, day: Int) -> Text {
+  json.fill(
+    `{"relationship":{"home":?,"partner":?,"bond":{"rhythm":{"partner":?,"home":?}}},"day":?}`,
+    home,
+    partner,
+    partner_laps,
+    home_laps,
+    day,
+  )
+}
+
+const polka = rhythm("polka", 3, 2, "bolero", 170)
+const minuet = rhythm("minuet", 5, 4, "waltz", 150)
+const samba = rhythm("samba", 2, 1, "pavane", 160)
+const one_left_out = "1 saved entry was left out of your logbook."
+
+fn logbook_of(entries: [Text]) -> Text { `{"entries":[` + entries.join(",") + "]}" }
+
+fn reload_with(tab: BrowserTab, saved: Str) {
+  tab.store(:local, "logbook", saved)
+  tab.reload()
+}
+
+fn tally_and_notice(tab: BrowserTab) -> (Text, Text) {
+  (text_of(tab, ".tally"), text_of(tab, ".desk [role=alert]"))
+}
+
+// Each entry's sentence and day, with the last that was logged first.
+fn listed(tab: BrowserTab) -> Text {
+  tab.click(css(".tally"))
+  text_of(tab, ".entries :is(span > span, small)").replace(" · See it again", "")
+}
+
+test "one damaged entry is left out and announced, and the others keep their days" {
+  set_time_limit(120s)
+  tab = open_page()
+  for damaged in [
+    minuet.replace("minuet", "foxtrot"),
+    minuet.replace("minuet", "hora"),
+    minuet.replace("minuet", "waltz"),
+    "7",
+    rhythm("minuet", 8, 4, "waltz", 150),
+  ] {
+    edited = logbook_of([polka, damaged, samba])
+    reload_with(tab, edited)
+    expect tally_and_notice(tab) == ("2 of 17", one_left_out)
+    expect listed(tab)
+      == "Samba makes 2 laps to Pavane's 1.|Day 160|Polka makes 3 laps to Bolero's 2.|Day 170"
+
+    tab.click("Observe")
+    log_rhythm(tab, "Minuet", 5, "Waltz", 4)
+    expect tally_and_notice(tab) == ("3 of 17", "")
+    tab.reload()
+    expect tally_and_notice(tab) == ("3 of 17", "")
+    expect tab.stored(:local, "logbook.replaced") == edited
+  }
+}
+
+test "a pair's first sound entry is kept, after a false one and before a repeat" {
+  tab = open_page()
+  horseshoe = `{"relationship":{"home":"bolero","partner":"polka","bond":"horseshoe"},"day":145}`
+  reload_with(tab, logbook_of([
+    horseshoe,
+    polka,
+    minuet,
+    samba,
+    rhythm("bolero", 2, 3, "polka", 200),
+  ]))
+  expect tally_and_notice(tab) == ("3 of 17", "2 saved entries were left out of your logbook.")
+  expect listed(tab)
+    == "Samba makes 2 laps to Pavane's 1.|Day 160|Minuet makes 5 laps to Waltz's 4.|Day 150|"
+      + "Polka makes 3 laps to Bolero's 2.|Day 170"
+}
+
+test "a saved 6:4 is left out, and not reduced" {
+  tab = open_page()
+  reload_with(tab, logbook_of([rhythm("polka", 6, 4, "bolero", 170), minuet, samba]))
+  expect tally_and_notice(tab) == ("2 of 17", one_left_out)
+}
+
+test "text that's cut short is refused whole, and text that's whole gets no notice" {
+  tab = open_page()
+  whole = logbook_of([polka, minuet, samba])
+  reload_with(tab, whole.first_bytes(whole.size - 9))
+  expect tally_and_notice(tab)
+    == (
+      "0 of 17",
+      "Your saved logbook can't be read. The next relationship that you log will replace it.",
+    )
+  reload_with(tab, whole)
+  expect tally_and_notice(tab) == ("3 of 17", "")
+}
+
+test "the notice outlasts a refusal, which saves nothing, and goes when the logbook is erased" {
+  tab = open_page()
+  edited = logbook_of([polka, "7"])
+  reload_with(tab, edited)
+  log_rhythm(tab, "Minuet", 3, "Waltz", 2)
+  expect tally_and_notice(tab) == ("1 of 17", one_left_out)
+  expect tab.stored(:local, "logbook") == edited
+  click_each(tab, [css(".tally"), "Start a new logbook", "Erase"])
+  expect tally_and_notice(tab) == ("0 of 17", "")
+  expect tab.stored(:local, "logbook.replaced") == edited
+}
