@@ -56,9 +56,9 @@ fn saved_entry(home: Str, partner: Str, partner_laps: Int, home_laps: Int) -> Te
   )
 }
 
-fn can_read(entries: [Text]) -> Bool {
-  json.try_decode<Logbook>(`{"entries":[` + entries.join(",") + "]}") is not none
-}
+fn saved_list(entries: [Text]) -> Text { `{"entries":[` + entries.join(",") + "]}" }
+
+fn can_read(entries: [Text]) -> Bool { json.try_decode<Logbook>(saved_list(entries)) is not none }
 
 test "a saved logbook can't bring in a repeated pair, or a ratio that isn't in lowest terms" {
   expect can_read([saved_entry("bolero", "polka", 3, 2)])
@@ -78,7 +78,7 @@ test "all that's logged late in one visit is still there at the start of the nex
   late.run(1000.0)
   for found in survey.relationships_in(late.record) { _ = book.propose(found, late.record, 1144) }
   expect book.entries.size == 17
-  expect from_saved(json.encode(book), Sky().record) == book
+  expect from_saved(json.encode(book), Sky().record) == Salvage { book, left_out: 0 }
 }
 
 test "a saved entry of each kind is kept, and the false one among them is left out" {
@@ -88,6 +88,50 @@ test "a saved entry of each kind is kept, and the false one among them is left o
     + `{"relationship":{"home":"bolero","partner":"galop","bond":{"tadpole":"ahead"}},"day":146},`
     + saved_entry("polka", "bolero", 2, 3)
     + "]}"
-  expect from_saved(saved, Sky().record) is some(book)
-    and book.entries.map(entry => entry.day) == [144, 146, 150]
+  expect from_saved(saved, Sky().record) is some(salvage)
+    and salvage.book.entries.map(entry => entry.day) == [144, 146, 150]
+    and salvage.left_out == 1
+}
+
+// `pair` tells apart the pairs of the sound entries, and is none for the rest.
+table Specimen | pair: Int? | text: Text {
+  polka        | 1          | saved_entry("bolero", "polka", 3, 2)
+  from_polka   | 1          | saved_entry("polka", "bolero", 2, 3)
+  tango        | 2          | saved_entry("bolero", "tango", 1, 2)
+  samba        | 3          | saved_entry("pavane", "samba", 2, 1)
+  untrue       | none       | saved_entry("bolero", "polka", 2, 3)
+  unreduced    | none       | saved_entry("bolero", "polka", 6, 4)
+  too_large    | none       | saved_entry("pavane", "bolero", 11, 3)
+  no_laps      | none       | saved_entry("pavane", "samba", 0, 1)
+  lap_for_lap  | none       | saved_entry("jig", "reel", 1, 1)
+  unknown      | none       | saved_entry("waltz", "foxtrot", 5, 4)
+  itself       | none       | saved_entry("jig", "jig", 2, 1)
+  undated      | none       | saved_entry("pavane", "samba", 2, 1).replace("day", "when")
+  number       | none       | "1e999"
+  null         | none       | "null"
+  deep         | none       | "[".repeat(200) + "]".repeat(200)
+}
+
+test "any mix of entries keeps each pair's first sound one, and counts the rest" (
+  mix: List<Specimen>,
+) {
+  set_time_limit(120s)
+  var written = List<Text>(), kept = List<Text>(), pairs = Set<Int>()
+  for at, specimen in mix {
+    text = specimen.text.replace("150", "{1000 - at}")
+    written.push(text)
+    if specimen.pair is some(pair) and not pairs.has(pair) {
+      pairs.add(pair)
+      kept.push(text)
+    }
+  }
+
+  expect from_saved(saved_list(written), Sky().record) is some(salvage)
+    and json.encode(salvage.book) == saved_list(kept)
+    and salvage.left_out == written.size - kept.size
+}
+
+test "text with no readable list of entries is refused whole" {
+  text = each("", "[]", `{}`, `{"entries":null}`, `{"entries":{}}`, `{"entries":[7`)
+  expect from_saved(text, Sky().record) is none
 }

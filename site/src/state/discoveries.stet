@@ -9,7 +9,7 @@ import ./motion
 var opening_record = motion.record
 
 live saved =
-  storage.slot("logbook", Logbook(), from_text: text => logbook.from_saved(text, @opening_record))
+  storage.slot("logbook", Logbook(), from_text: text => logbook.from_saved(text, @opening_record)?.book)
 
 pub live book = @saved.value
 pub live is_unreadable = @saved.is_unreadable
