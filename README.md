@@ -14,7 +14,6 @@ It's written in Stet, whose pages are experimental, and has been tried only in C
 
 ## Open questions
 
-- **Should a saved logbook that's refused keep its sound entries?** It doesn't, so one entry that names an unknown moon costs them all.
 - **Should the leads go through all that's left?** They alternate between the first two, until one is logged.
 - **Should a half-made name outlast a look at the logbook?** The form starts again.
 
@@ -50,7 +49,9 @@ The compiler checks that only the sky writes a record, that only `propose` and `
 
 **The total and the leads cover all that there is to find.** It's proved that the survey lists exactly the pairs that a record bears out from either moon, once each, and that those left to find are the ones that aren't logged. The page surveys only the opening record. It's only tested that this has seventeen, and that later records have the same ones, by sampling 20,000 days. So are the tally and the choice of a lead.
 
-**A saved logbook is checked as it's read.** It's refused whole, and the visitor is told, if it's garbled, repeats a pair, pairs a moon with itself, or has a ratio that's unreduced or 1:1. Otherwise its entries are judged again, and it's proved that just those that are borne out are kept. It's only tested that the page reads it that way, by the opening record, which is the same on every visit. If anything was left out, the next save keeps the old text under the key "logbook.replaced", or under "logbook.unread" if it was refused.
+**Each saved entry is checked on its own.** One is left out if it's malformed, names an unknown moon, pairs a moon with itself, has a ratio that's unreduced or 1:1, or isn't borne out. If the rest repeat a pair, the first is kept. The page says how many were left out until the next save, which keeps the old text under the key "logbook.replaced". If a save is the first to meet the damage, the notice follows it. Text with no readable list is refused whole, the visitor is told, and the next save keeps it under "logbook.unread".
+
+It's proved that, of the entries that can be read, just each pair's first that's borne out is kept, with its order and its day, and that every other item in the list is counted. Reading the text into that list is only tested. So are the notices, and that the page judges by the opening record, which is the same on every visit.
 
 The gravity, the views and the saving are only tested. The notes' pitches are tested, but no test hears them. The proofs are about calls that return, and those about the page's state rest on Stet's experimental model of a page.
 

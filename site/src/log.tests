@@ -93,8 +93,9 @@ test "however one entry is damaged, another never vanishes without a word" {
   log_rhythm(tab, "Polka", 3, "Bolero", 2)
   log_rhythm(tab, "Minuet", 5, "Waltz", 4)
   saved = tab.stored(:local, "logbook") else panic("nothing was saved")
+  cut_short = saved.first_bytes(saved.size - 9)
   for damaged in [
-    saved.first_bytes(saved.size - 9),
+    cut_short,
     saved.replace("minuet", "foxtrot"),
     saved.replace("minuet", "waltz"),
     saved.replace("minuet", "hora"),
@@ -104,7 +105,7 @@ test "however one entry is damaged, another never vanishes without a word" {
     tab.store(:local, "logbook", damaged)
     tab.reload()
     is_kept = entries(tab) == "Polka makes 3 laps to Bolero's 2."
-    expect is_kept != tab.is_visible(css(".desk [role=alert]"))
+    expect is_kept == (damaged != cut_short) and tab.is_visible(css(".desk [role=alert]"))
   }
 }
 
@@ -122,8 +123,11 @@ test "a saved logbook that pairs a moon with itself is neither listed nor counte
   expect entries(tab) == "Reel trades lanes with Jig each time that they meet."
 
   // A page that's already open goes on showing the last logbook that it could read.
-  tab.store(:local, "logbook", saved_horseshoe("jig", "jig"))
+  tab.store(:local, "logbook", "[oops")
   expect entries(tab) == "Reel trades lanes with Jig each time that they meet."
+
+  tab.store(:local, "logbook", saved_horseshoe("jig", "jig"))
+  expect entries(tab) == "" and tab.is_visible("1 saved entry was left out of your logbook.")
   tab.reload()
   expect entries(tab) == "" and text_of(tab, ".tally") == "0 of 17"
 }

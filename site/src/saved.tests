@@ -109,3 +109,27 @@ test "the notice outlasts a refusal, which saves nothing, and goes when the logb
   expect tally_and_notice(tab) == ("0 of 17", "")
   expect tab.stored(:local, "logbook.replaced") == edited
 }
+
+test "the notice outlasts a save that fails" {
+  tab = open_page()
+  edited = logbook_of([polka, "7"])
+  reload_with(tab, edited)
+  tab.set_storage_full(true)
+  log_rhythm(tab, "Minuet", 5, "Waltz", 4)
+  expect tally_and_notice(tab) == ("2 of 17", one_left_out)
+  tab.set_storage_full(false)
+  log_rhythm(tab, "Samba", 2, "Pavane", 1)
+  expect tally_and_notice(tab) == ("3 of 17", "")
+  expect tab.stored(:local, "logbook.replaced") == edited
+}
+
+test "damage that's done while the page is open is announced, even if a save is the first to meet it" {
+  tab = open_page()
+  reload_with(tab, logbook_of([polka]))
+  is_heard = each(true, false)
+  tab.store(:local, "logbook", logbook_of([polka, "7"]), is_heard: is_heard)
+  if not is_heard { log_rhythm(tab, "Minuet", 5, "Waltz", 4) }
+  expect tally_and_notice(tab).1 == one_left_out
+  log_rhythm(tab, "Samba", 2, "Pavane", 1)
+  expect tally_and_notice(tab).1 == ""
+}

@@ -69,13 +69,19 @@ pub fn from_saved(text: Str, record: Record) -> Salvage? {
     salvage.book.entries.size + salvage.left_out == written.size
   }
 
-  written = try json.try_decode<Logbook>(text)
-  entries = written.entries.filter(entry => {
-    Relationship { home, partner, bond } = entry.relationship
-    verdict.doubt(record.between(home, partner), bond) is none
-  })
+  written = try entries_in(text)
+  var book = Logbook { entries: [] }
+  for at, item in written {
+    invariant book.entries == range_list(0, at).flat_map(done => kept_at(written, done, record))
+    invariant every entry: Entry {
+      is_repeat(written, at, entry, record)
+        == any kept in book.entries { is_same_pair(kept, entry) }
+    }
 
-  Salvage { book: Logbook { entries }, left_out: 0 }
+    if item is some(entry) { _ = book.admit(entry, record) }
+  }
+
+  Salvage { left_out: written.size - book.entries.size, book }
 }
 
 // The entry that's written there, if it's the first sound one of its pair.
@@ -118,10 +124,14 @@ pub fn Logbook.propose(edit self, proposed: Relationship, record: Record, day: I
     identical(self, old self)
   }
 
-  Relationship { home, partner, bond } = proposed
+  @admit(Entry { relationship: proposed, day }, record)
+}
+
+fn Logbook.admit(edit self, entry: Entry, record: Record) -> Outcome {
+  Relationship { home, partner, bond } = entry.relationship
   if @entry_for(home, partner) is not none { return :already_logged }
   if verdict.doubt(record.between(home, partner), bond) is some(doubt) { return :doubted(doubt) }
-  @entries.push(Entry { relationship: proposed, day })
+  @entries.push(entry)
   :credited
 }
 

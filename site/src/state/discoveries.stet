@@ -5,21 +5,38 @@ import ../rules/record { Record }
 import ../rules/survey { Relationship }
 import ./motion
 
+const saved_key = "logbook"
+
 // This is the same on every visit, so a saved entry always gets the same verdict.
 var opening_record = motion.record
 
-live saved =
-  storage.slot("logbook", Logbook(), from_text: text => logbook.from_saved(text, @opening_record)?.book)
+live saved = storage.slot(
+  saved_key,
+  Logbook(),
+  from_text: text => logbook.from_saved(text, @opening_record)?.book,
+)
 
 pub live book = @saved.value
 pub live is_unreadable = @saved.is_unreadable
+
+// How many saved entries the visitor is told were left out.
+pub var left_out = count_left_out()
+live other_tabs = storage.watch(saved_key, on.outside_change: @left_out = count_left_out())
+
+fn count_left_out() -> Int {
+  text = Storage.get(:local, saved_key) else return 0
+  logbook.from_saved(text, @opening_record)?.left_out else 0
+}
 
 // This is only for counts and hints. A new name is judged by the record as it is at the time.
 pub var findable = survey.relationships_in(@opening_record)
 pub live missing = @book.missing(@findable)
 pub live tally = @findable.size - @missing.size
 
-pub fn erase() { @saved.set(Logbook()) }
+pub fn erase() {
+  @saved.set(Logbook())
+  @left_out = count_left_out()
+}
 
 fn current_evidence() -> (Record, Int) {
   claim result == (motion.sky.record, motion.sky.day())
@@ -34,5 +51,10 @@ pub fn propose(relationship: Relationship) -> Outcome {
   }
 
   (record, day) = current_evidence()
-  @saved.change(latest => latest.propose(relationship, record, day))
+  at_risk = count_left_out()
+  outcome = @saved.change(latest => latest.propose(relationship, record, day))
+
+  // A save ends the notice. But if this tab hadn't heard of the damage, she has yet to be told.
+  @left_out = if at_risk == @left_out { count_left_out() } else { at_risk }
+  outcome
 }

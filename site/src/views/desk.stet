@@ -34,6 +34,10 @@ pub view Desk() {
           "Your saved logbook can't be read. The next relationship that you log will replace it."
         </p>
       }
+      if discoveries.left_out > 0 {
+        entries = discoveries.left_out.with_noun("saved entry was", "saved entries were")
+        <p class="alert warning" role="alert">"{entries} left out of your logbook."</p>
+      }
       if discoveries.missing.is_empty() {
         <div class="credit">
           <h3>"The dance card is full"</h3>
