@@ -86,3 +86,45 @@ test "following the leads fills the logbook" {
   tab.click(css(".tally"))
   expect tab.count(css(".entries li")) == 17
 }
+
+// The pair that each lead shows, with its moons in alphabetical order.
+fn take_leads(tab: BrowserTab, count: Int) -> List<Text> {
+  List.filled_by(count, _ => {
+    tab.click("Give me a lead")
+    tab.texts(css(".moons [aria-pressed=true]")).sorted().join(" ")
+  })
+}
+
+const with_bolero: List<Text> = ["Bolero Conga", "Bolero Galop", "Bolero Polka", "Bolero Tango"]
+
+test "a round of leads starts with her moon's, and reaches all seventeen past a look at the logbook" {
+  set_time_limit(120s)
+  tab = open_page()
+  tab.click("Stand on Bolero")
+  var leads = take_leads(tab, 6)
+  click_each(tab, [css(".tally"), "Observe"])
+  leads += take_leads(tab, 12)
+  expect leads[..4].sorted() == with_bolero
+  expect Set.of(leads[..17]).size == 17 and leads[17] != leads[16]
+}
+
+test "logging a lead doesn't end the round, and that pair never comes again" {
+  set_time_limit(120s)
+  tab = open_page()
+  tab.click("Stand on Bolero")
+  var leads = take_leads(tab, 2)
+  name_the_pair(tab)
+  expect text_of(tab, ".tally") == "1 of 17"
+  leads += take_leads(tab, 32)
+  expect Set.of(leads[..17]).size == 17
+  expect Set.of(leads[17..]).size == 16 and not leads[17..].has(leads[1])
+}
+
+test "moving to another moon begins a new round, even if she comes straight back" {
+  set_time_limit(120s)
+  tab = open_page()
+  tab.click("Stand on Bolero")
+  _ = take_leads(tab, 3)
+  click_each(tab, ["Stand on Hora", "Stand on Bolero"])
+  expect take_leads(tab, 4).sorted() == with_bolero
+}
