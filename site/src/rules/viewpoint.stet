@@ -1,6 +1,7 @@
 // Where the visitor is looking from, and at what.
 import ./horizon { Face }
 import ./moons { Moon }
+import ./survey { Relationship }
 
 pub const most_zoom = 4.0
 
@@ -46,6 +47,20 @@ pub fn Viewpoint.visit(edit self, home: Moon, partner: Moon) {
   @fit()
 }
 
+// The pair that's already in view is no lead.
+pub fn Viewpoint.leads_among(self, missing: [Relationship]) -> List<Relationship> {
+  missing.filter(lead => not @shows(lead))
+}
+
+pub fn Viewpoint.follow_lead(edit self, missing: [Relationship]) {
+  home = @home else return
+  leads = @leads_among(missing)
+  lead = leads.first_where(other => other.involves(home)) else (leads.first() else return)
+
+  // She stays on her own moon if it's one of the two.
+  if lead.partner == home { @visit(home, lead.home) } else { @visit(lead.home, lead.partner) }
+}
+
 pub fn Viewpoint.set_mode(edit self, mode: Mode) {
   if @home is not none { @mode = mode }
   @fit()
@@ -60,3 +75,7 @@ pub fn Viewpoint.zoom_by(edit self, factor: F64, least: F64) {
 pub fn Viewpoint.pair(self) -> (Moon, Moon)? { (try @home, try @partner) }
 
 pub fn Viewpoint.has_chosen(self, moon: Moon) -> Bool { @home == moon or @partner == moon }
+
+fn Viewpoint.shows(self, relationship: Relationship) -> Bool {
+  @pair() is some((home, partner)) and relationship.joins(home, partner)
+}

@@ -1,6 +1,7 @@
 // The visitor's viewpoint. package.stet keeps it from the motion, and lets only the views use it.
 import ../rules/horizon { Face }
 import ../rules/moons { Moon }
+import ../rules/survey { Relationship }
 import ../rules/viewpoint { Mode, Viewpoint }
 
 pub var looking = Viewpoint()
@@ -8,6 +9,7 @@ pub var looking = Viewpoint()
 pub fn stand_on(moon: Moon) { @looking.stand_on(moon) }
 pub fn watch(moon: Moon) { @looking.watch(moon) }
 pub fn visit(home: Moon, partner: Moon) { @looking.visit(home, partner) }
+pub fn follow_lead(missing: [Relationship]) { @looking.follow_lead(missing) }
 pub fn set_mode(mode: Mode) { @looking.set_mode(mode) }
 pub fn walk_to(face: Face) { @looking.face = face }
 pub fn widen_lane(is_wanted: Bool) { @looking.widens_lane = is_wanted }

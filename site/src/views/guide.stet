@@ -25,11 +25,6 @@ pub view FieldGuide() {
 pub view Leads(home: Moon) {
   live here = discoveries.missing.filter(lead => lead.involves(home))
 
-  // Leads from this moon come first, and the pair that's already in view is no lead.
-  live next = (@here + discoveries.missing).first_where(
-    lead => not lead.joins(home, observer.looking.partner else home)
-  )
-
   <div class="leads">
     <p role="status">
       if not @here.is_empty() {
@@ -40,13 +35,10 @@ pub view Leads(home: Moon) {
         "{home.title} keeps time with no other moon."
       }
     </p>
-    if @next is some(lead) {
-      (from, toward) = if lead.partner == home {
-        (home, lead.home)
-      } else {
-        (lead.home, lead.partner)
-      }
-      <button class="link" on.click={observer.visit(from, toward)}>"Give me a lead"</button>
+    if not observer.looking.leads_among(discoveries.missing).is_empty() {
+      <button class="link" on.click={observer.follow_lead(discoveries.missing)}>
+        "Give me a lead"
+      </button>
     }
   </div>
 }
