@@ -14,7 +14,6 @@ It's written in Stet, whose pages are experimental, and has been tried only in C
 
 ## Open questions
 
-- **Should the leads go through all that's left?** They alternate between the first two, until one is logged.
 - **Should a half-made name outlast a look at the logbook?** The form starts again.
 
 ## The rules
@@ -47,7 +46,9 @@ The compiler checks that only the sky writes a record, that only `propose` and `
 
 **Each pair is logged once.** It's proved that no logbook holds a pair twice, from either of its moons, or pairs a moon with itself, and that none of a logbook's methods drops or rewrites an entry.
 
-**The total and the leads cover all that there is to find.** It's proved that the survey lists exactly the pairs that a record bears out from either moon, once each, and that those left to find are the ones that aren't logged. The page surveys only the opening record. It's only tested that this has seventeen, and that later records have the same ones, by sampling 20,000 days. So are the tally and the choice of a lead.
+**The total and the leads cover all that there is to find.** It's proved that the survey lists exactly the pairs that a record bears out from either moon, once each, and that those left to find are the ones that aren't logged. The page surveys only the opening record. It's only tested that this has seventeen, and that later records have the same ones, by sampling 20,000 days. So is the tally.
+
+**A round of leads offers each pair that's left once.** It's proved that a lead shows a pair that's left, isn't in view and hasn't been offered in this round, and that those of the moon where the round began come first. It's also proved that a new round begins just when this one has nothing more to offer, or the visitor moves to another moon other than by a lead. It's only tested that a run of leads therefore reaches every pair, that the page draws them from those that aren't logged, and that logging or opening the logbook leaves the round alone.
 
 **Each saved entry is checked on its own.** One is left out if it's malformed, names an unknown moon, pairs a moon with itself, has a ratio that's unreduced or 1:1, or isn't borne out. If the rest repeat a pair, the first is kept. The page says how many were left out until the next save, which keeps the old text under the key "logbook.replaced". If a save is the first to meet the damage, the notice follows it. Text with no readable list is refused whole, the visitor is told, and the next save keeps it under "logbook.unread".
 
@@ -62,6 +63,7 @@ The gravity, the views and the saving are only tested. The notes' pitches are te
 - The angles alone decide, so a pair counts even if neither moon pulls on the other. Nine of the seventeen are like that, such as Galop and Conga.
 - A rhythm needn't swing back, so a near miss that drifts by 359° in 144 days would be credited. Today's moons have no such pair.
 - A rhythm's numbers go up to 9. A visitor who says 6:4 is credited with 3:2.
+- A round of leads has also run out if its last pair is one that the visitor has put in view herself. That pair then comes early in the next round.
 - Every visit starts on day 144 with a full record, so the figures appear at once.
 - Below four frames a second the days may pass more slowly, but each moon is in the same place on a given day.
 - Moons are drawn far larger than life, and from the surface the rings are tipped a little. A shared lane is drawn about four times as wide, unless you switch that off.

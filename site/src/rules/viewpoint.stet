@@ -1,5 +1,6 @@
 // Where the visitor is looking from, and at what.
 import ./horizon { Face }
+import ./leads { Round }
 import ./moons { Moon }
 import ./survey { Relationship }
 
@@ -20,30 +21,41 @@ pub type Viewpoint {
   pub readonly zoom: F64 = 1.0,
   pub face: Face = :near,
   pub widens_lane: Bool = true,
+  round: Round = Round(),
 }
   claim if @home is none { @mode == :above and @partner is none } else { @partner != @home }
+  // Apart from the leads themselves, only a move to another moon begins a new round of them.
+  claim every pub method except [follow_lead] {
+    @round == if @home == old @home { old @round } else { Round() }
+  }
 
 pub fn Viewpoint.new() -> Viewpoint { Viewpoint {} }
 
 // Moving to the moon that's being watched makes the two change places.
 pub fn Viewpoint.stand_on(edit self, moon: Moon) {
-  if @partner == moon { @partner = @home }
-  @home = moon
-  @fit()
+  @choose(moon, if @partner == moon { @home } else { @partner })
   if @mode == :above { @mode = :turning }
 }
 
 // Choosing the same moon again stops watching it.
 pub fn Viewpoint.watch(edit self, moon: Moon) {
-  if @home is none or @home == moon { return }
-  @partner = if @partner == moon { none } else { moon }
-  @fit()
+  home = @home else return
+  if moon != home {
+    @choose(home, if @partner == moon { none } else { moon })
+  }
 }
 
 pub fn Viewpoint.visit(edit self, home: Moon, partner: Moon) {
+  @choose(home, if partner == home { none } else { partner })
   @mode = :turning
+}
+
+fn Viewpoint.choose(edit self, home: Moon, take partner: Moon?) {
+  require partner != home
+
+  if home != @home { @round = Round() }
   @home = home
-  @partner = if partner == home { none } else { partner }
+  @partner = partner
   @fit()
 }
 
@@ -53,12 +65,39 @@ pub fn Viewpoint.leads_among(self, missing: [Relationship]) -> List<Relationship
 }
 
 pub fn Viewpoint.follow_lead(edit self, missing: [Relationship]) {
-  home = @home else return
-  leads = @leads_among(missing)
-  lead = leads.first_where(other => other.involves(home)) else (leads.first() else return)
+  require every pair in missing { pair.home != pair.partner }
+  spec possible = missing.filter(pair => not (old self).shows(pair))
+  spec has_run_out = every pair in possible { old @round.offered.has(pair) }
+  spec earlier = if has_run_out { Round() } else { old @round }
+  spec is_given = old @home is not none and not possible.is_empty()
 
-  // She stays on her own moon if it's one of the two.
+  // She's shown a missing pair that wasn't in view, and that this round hasn't yet offered.
+  claim if is_given {
+    @round.offered.last() is some(pair)
+      and @shows(pair)
+      and possible.has(pair)
+      and not earlier.offered.has(pair)
+      and @round.offered == earlier.offered + [pair]
+  } else {
+    identical(self, old self)
+  }
+
+  // A round begins where she stands, and turns to other moons only once it has offered that one's.
+  claim if is_given {
+    @round.began_on is some(moon)
+      and moon == (if earlier.began_on is none { old @home } else { earlier.began_on })
+      and every pair in possible {
+        @has_chosen(moon) or earlier.offered.has(pair) or not pair.involves(moon)
+      }
+  }
+
+  home = @home else return
+  var round = @round
+  lead = round.offer(@leads_among(missing), home) else return
+
+  // She stays on her own moon if it's one of the two. If she moves, the round goes with her.
   if lead.partner == home { @visit(home, lead.home) } else { @visit(lead.home, lead.partner) }
+  @round = round
 }
 
 pub fn Viewpoint.set_mode(edit self, mode: Mode) {
