@@ -30,6 +30,23 @@ test "a half-made name doesn't carry over to another pair" {
   expect tab.value("Pavane's laps") == "1"
 }
 
+test "a half-made name outlasts a look at the logbook, and not a change of moon" {
+  tab = open_page()
+  click_each(tab, ["Stand on Pavane", "Watch Minuet", "Rhythm"])
+  tab.type("Minuet's laps", "5")
+  tab.type("Pavane's laps", "3")
+  click_each(tab, [css(".tally"), "Observe"])
+  expect text_of(tab, ".naming [aria-pressed=true]") == "Rhythm"
+  tab.click("Log it")
+  expect text_of(tab, ".credit h3") == "5:3 rhythm"
+
+  click_each(tab, ["Watch Waltz", "Rhythm"])
+  tab.type("Waltz's laps", "4")
+  tab.type("Pavane's laps", "3")
+  tab.click("Watch Samba")
+  expect text_of(tab, ".naming [aria-pressed=true]") == ""
+}
+
 test "a rhythm is credited in lowest terms" {
   tab = open_page()
   log_rhythm(tab, "Polka", 6, "Bolero", 4)
