@@ -1,4 +1,4 @@
-import test_tabs { css, wait }
+import test_tabs { BrowserTab, css, wait }
 import ./helpers { click_each, log_rhythm, open_page, text_of }
 
 with test_tabs
@@ -45,6 +45,62 @@ test "a half-made name outlasts a look at the logbook, and not a change of moon"
   tab.type("Pavane's laps", "3")
   tab.click("Watch Samba")
   expect text_of(tab, ".naming [aria-pressed=true]") == ""
+}
+
+fn fill_in_the_form(tab: BrowserTab) {
+  click_each(tab, ["Stand on Polka", "Watch Bolero", "Tadpole"])
+  tab.type("Side", "behind")
+  tab.click("Rhythm")
+  tab.type("Bolero's laps", "4")
+  tab.type("Polka's laps", "6")
+}
+
+// The kind, the side and the two numbers. Reading them leaves Rhythm chosen.
+fn answers(tab: BrowserTab) -> Text {
+  kind = text_of(tab, ".naming [aria-pressed=true]")
+  tab.click("Tadpole")
+  side = tab.value("Side")
+  tab.click("Rhythm")
+  laps = [1, 2].map(place => tab.value(css(".proposal select:nth-of-type({place})")))
+  "{kind}|{side}|{laps.join(":")}"
+}
+
+test "every answer stays for as long as both moons do" {
+  set_time_limit(120s)
+  tab = open_page()
+  fill_in_the_form(tab)
+  detours: List<List<Str>> = [
+    ["Pinned", "Zoom in", "Surface", "Walk to the far side", "Above"],
+    ["Stand on Polka", "Pause", "Hear each lap"],
+    ["Tadpole", "Log it", "Rhythm"],
+    ["Logbook 0 of 17", "Observe"],
+    ["Logbook 0 of 17", "Pinned", "Observe"],
+  ]
+
+  for detour in detours {
+    click_each(tab, detour)
+    expect answers(tab) == "Rhythm|behind|4:6"
+  }
+}
+
+test "every answer goes when either moon changes, even if it changes back" {
+  set_time_limit(120s)
+  tab = open_page()
+  moves: List<List<Str>> = [
+    ["Stand on Tango"],
+    ["Watch Tango", "Watch Bolero"],
+    ["Watch Bolero", "Watch Bolero"],
+    ["Change places"],
+    ["Give me a lead"],
+    ["Logbook 0 of 17", "Change places", "Observe", "Stand on Polka"],
+  ]
+
+  for move in moves {
+    fill_in_the_form(tab)
+    click_each(tab, move)
+    expect answers(tab) == "|ahead|1:1"
+    tab.reload()
+  }
 }
 
 test "a rhythm is credited in lowest terms" {
