@@ -12,10 +12,6 @@ It's written in Stet, whose pages are experimental, and has been tried only in C
     stet test           # the page tests need Chromium
     stet prove
 
-## Open questions
-
-- **Should a half-made name outlast a look at the logbook?** The form starts again.
-
 ## The rules
 
 **Changing the viewpoint never changes the motion.** app.stet and package.stet keep the two apart.
@@ -49,6 +45,8 @@ The compiler checks that only the sky writes a record, that only `propose` and `
 **The total and the leads cover all that there is to find.** It's proved that the survey lists exactly the pairs that a record bears out from either moon, once each, and that those left to find are the ones that aren't logged. The page surveys only the opening record. It's only tested that this has seventeen, and that later records have the same ones, by sampling 20,000 days. So is the tally.
 
 **A round of leads offers each pair that's left once.** It's proved that a lead shows a pair that's left, isn't in view and hasn't been offered in this round, and that those of the moon where the round began come first. It's also proved that a new round begins just when this one has nothing more to offer, or the visitor moves to another moon other than by a lead. It's only tested that a run of leads therefore reaches every pair, that the page draws them from those that aren't logged, and that logging or opening the logbook leaves the round alone.
+
+**A half-made name stays until either moon changes,** or the page is reloaded. It's proved that every change of viewpoint keeps the form's answers if both moons are the same, and blanks them otherwise. It's only tested that the form shows them, and that the logbook leaves them alone.
 
 **Each saved entry is checked on its own.** One is left out if it's malformed, names an unknown moon, pairs a moon with itself, has a ratio that's unreduced or 1:1, or isn't borne out. If the rest repeat a pair, the first is kept. The page says how many were left out until the next save, which keeps the old text under the key "logbook.replaced". If a save is the first to meet the damage, the notice follows it. Text with no readable list is refused whole, the visitor is told, and the next save keeps it under "logbook.unread".
 

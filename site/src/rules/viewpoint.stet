@@ -1,4 +1,5 @@
-// Where the visitor is looking from, and at what.
+// Where the visitor is looking from and at what, and the things that end when she looks elsewhere.
+import ./draft { Draft }
 import ./horizon { Face }
 import ./leads { Round }
 import ./moons { Moon }
@@ -21,11 +22,16 @@ pub type Viewpoint {
   pub readonly zoom: F64 = 1.0,
   pub face: Face = :near,
   pub widens_lane: Bool = true,
+  pub readonly draft: Draft = Draft {},
   round: Round = Round(),
 }
   claim if @home is none { @mode == :above and @partner is none } else { @partner != @home }
+  // A half-made name stays until either moon changes.
+  claim every method except [set_draft] {
+    @draft == if @home == old @home and @partner == old @partner { old @draft } else { Draft {} }
+  }
   // Apart from the leads themselves, only a move to another moon begins a new round of them.
-  claim every pub method except [follow_lead] {
+  claim every method except [follow_lead] {
     @round == if @home == old @home { old @round } else { Round() }
   }
 
@@ -53,6 +59,7 @@ pub fn Viewpoint.visit(edit self, home: Moon, partner: Moon) {
 fn Viewpoint.choose(edit self, home: Moon, take partner: Moon?) {
   require partner != home
 
+  if home != @home or partner != @partner { @draft = Draft {} }
   if home != @home { @round = Round() }
   @home = home
   @partner = partner
@@ -99,6 +106,8 @@ pub fn Viewpoint.follow_lead(edit self, missing: [Relationship]) {
   if lead.partner == home { @visit(home, lead.home) } else { @visit(lead.home, lead.partner) }
   @round = round
 }
+
+pub fn Viewpoint.set_draft(edit self, draft: Draft) { @draft = draft }
 
 pub fn Viewpoint.set_mode(edit self, mode: Mode) {
   if @home is not none { @mode = mode }

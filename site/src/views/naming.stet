@@ -1,20 +1,16 @@
 // The form in which the visitor names what a pair of moons is doing.
 import icons { Icon }
 import ../rules/bond { Bond, Side }
+import ../rules/draft { Draft, Kind }
 import ../rules/logbook { Entry }
 import ../rules/moons { Moon }
-import ../rules/ratio { Laps, Ratio, most_laps }
+import ../rules/ratio { Laps, most_laps }
 import ../rules/survey { Relationship }
 import ../rules/verdict { Doubt }
 import ../rules/words
 import ../state/discoveries
+import ../state/observer
 import ./evidence { Chart }
-
-table Kind  | label: Str {
-  horseshoe | "Horseshoe"
-  tadpole   | "Tadpole"
-  rhythm    | "Rhythm"
-}
 
 pub view Naming(home: Moon, partner: Moon) {
   entry = discoveries.book.entry_for(home, partner)
@@ -42,19 +38,10 @@ view Credit(entry: Entry) {
 }
 
 view Proposal(home: Moon, partner: Moon) {
-  var kind: Kind? = none
-  var side = Side.ahead
-  var partner_laps: Laps = 1
-  var home_laps: Laps = 1
   var refusal: (Bond, Doubt)? = none
 
-  // Until a kind is chosen, the chart shows the plain angle between the moons, as for a horseshoe.
-  live bond: Bond = match @kind {
-    none | :horseshoe => :horseshoe
-    :tadpole => :tadpole(@side)
-    :rhythm => :rhythm(Ratio(@partner_laps, @home_laps))
-  }
-
+  live answers = observer.looking.draft
+  live bond = @answers.bond()
   live proposed = Relationship { home, partner, bond: @bond }
 
   fn submit() {
@@ -64,18 +51,26 @@ view Proposal(home: Moon, partner: Moon) {
   <form class="naming" on.submit={submit()}>
     <div class="segmented" role="group" aria-label="Relationship">
       for choice in Kind.all {
-        <button type="button" aria-pressed={choice == @kind} on.click={@kind = choice}>
+        <button
+          type="button"
+          aria-pressed={choice == @answers.kind}
+          on.click={observer.set_draft(Draft { ..@answers, kind: choice })}
+        >
           {choice.label}
         </button>
       }
     </div>
     <p class="proposal">
-      match @kind {
+      match @answers.kind {
         none => "Which is {partner.title} drawing? A flower means a rhythm."
         :horseshoe => "They meet, trade lanes and part, without ever passing."
         :tadpole => {
           "{partner.title} is trapped"
-          <select aria-label="Side" value={edit @side}>
+          <select
+            aria-label="Side"
+            value={@answers.side}
+            on.change={observer.set_draft(Draft { ..@answers, side: value })}
+          >
             for choice in Side.all {
               <option value={choice.name}>{words.preposition(choice)}</option>
             }
@@ -84,18 +79,26 @@ view Proposal(home: Moon, partner: Moon) {
         }
         :rhythm => {
           "{partner.title} makes"
-          <LapsField moon={partner} laps={edit @partner_laps}/>
-          "{if @partner_laps == 1 { "lap" } else { "laps" }} to {home.title}'s"
-          <LapsField moon={home} laps={edit @home_laps}/>
+          <LapsField
+            moon={partner}
+            laps={@answers.partner_laps}
+            on.change={observer.set_draft(Draft { ..@answers, partner_laps: value })}
+          />
+          "{if @answers.partner_laps == 1 { "lap" } else { "laps" }} to {home.title}'s"
+          <LapsField
+            moon={home}
+            laps={@answers.home_laps}
+            on.change={observer.set_draft(Draft { ..@answers, home_laps: value })}
+          />
         }
       }
     </p>
-    if @kind == :rhythm {
+    if @answers.kind == :rhythm {
       <p class="aside">"Try numbers until the line stops sloping."</p>
     }
     <Chart subject={@proposed}/>
     <div class="verdict">
-      <button class="primary" disabled={@kind is none}>"Log it"</button>
+      <button class="primary" disabled={@answers.kind is none}>"Log it"</button>
       <p class="objection" role="status">
         if @refusal is some((refused, doubt)) and refused == @bond {
           {words.objection(@proposed, doubt)}
@@ -105,8 +108,8 @@ view Proposal(home: Moon, partner: Moon) {
   </form>
 }
 
-view LapsField(moon: Moon, edit laps: Laps) {
-  <select aria-label="{moon.title}'s laps" value={edit @laps}>
+view LapsField(moon: Moon, laps: Laps, on.change: Laps) {
+  <select aria-label="{moon.title}'s laps" value={laps} on.change={on.change(value)}>
     for count in 1..=most_laps { <option value="{count}">"{count}"</option> }
   </select>
 }
