@@ -60,7 +60,7 @@ The gravity, the views and the saving are only tested. The notes' pitches are te
 - The recorded angles are mean longitudes, which leave out the hurry and dawdle of an oval orbit.
 - The angles alone decide, so a pair counts even if neither moon pulls on the other. Nine of the seventeen are like that, such as Galop and Conga.
 - A rhythm needn't swing back, so a near miss that drifts by 359° in 144 days would be credited. Today's moons have no such pair.
-- A rhythm's numbers go up to 9. A visitor who says 6:4 is credited with 3:2.
+- A rhythm's numbers go up to 9, as the form says, so Bolero's 11:3 with Pavane doesn't count. A visitor who says 6:4 is credited with 3:2.
 - A round of leads has also run out if its last pair is one that the visitor has put in view herself. That pair then comes early in the next round.
 - Every visit starts on day 144 with a full record, so the figures appear at once.
 - Below four frames a second the days may pass more slowly, but each moon is in the same place on a given day.

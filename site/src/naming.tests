@@ -122,6 +122,21 @@ test "a rhythm is refused if it's the wrong way up, or only close" {
   expect text_of(tab, ".objection").starts_with("That beat slips.")
 }
 
+test "the form says that rhythms stop at 9, and a refusal promises no more" {
+  tab = open_page()
+  click_each(tab, ["Stand on Pavane", "Watch Bolero", "Rhythm"])
+  expect text_of(tab, ".naming .aside")
+    == "Only rhythms with both numbers up to 9 count. See if any levels the line."
+
+  // Bolero makes 11 laps to Pavane's 3.
+  tab.type("Bolero's laps", "7")
+  tab.type("Pavane's laps", "2")
+  tab.click("Log it")
+  expect text_of(tab, ".objection")
+    == "That beat slips. If they keep a rhythm with both numbers up to 9, it will level the line."
+  expect text_of(tab, ".tally") == "0 of 17"
+}
+
 test "a wrong rhythm of slow moons is refused for slipping, and not for want of laps" {
   tab = open_page()
   log_rhythm(tab, "Waltz", 7, "Pavane", 5)

@@ -1,5 +1,6 @@
 // How relationships, and doubts about them, are put to the visitor.
 import ./bond { Bond, Side }
+import ./ratio { most_laps }
 import ./survey { Relationship }
 import ./verdict { Doubt }
 
@@ -37,7 +38,7 @@ pub fn objection(proposed: Relationship, doubt: Doubt) -> Text {
     :small_swing => "{partner} doesn't swing far enough there and back for that."
     :same_pace =>
       "Moons that go lap for lap share an orbit, and that's named as a horseshoe or a tadpole."
-    :slips => "That beat slips. If they keep time, the right numbers will level the line."
+    :slips => "That beat slips. If they keep a rhythm with both numbers up to {most_laps}, it will level the line."
   }
 }
 

@@ -94,7 +94,9 @@ view Proposal(home: Moon, partner: Moon) {
       }
     </p>
     if @answers.kind == :rhythm {
-      <p class="aside">"Try numbers until the line stops sloping."</p>
+      <p class="aside">
+        "Only rhythms with both numbers up to {most_laps} count. See if any levels the line."
+      </p>
     }
     <Chart subject={@proposed}/>
     <div class="verdict">
