@@ -199,6 +199,7 @@ h1 { margin: 0; font-size: 1.7rem; font-weight: 400; color: var(--gold) }
 .guide { display: grid; gap: .4rem }
 .guide h2 { margin: 0; color: var(--faint); font-size: 1.1rem; font-weight: 400; font-style: italic }
 .leads { display: flex; flex-wrap: wrap; justify-content: space-between; gap: 0 .5rem; color: var(--faint) }
+.leads { scroll-margin-top: .5rem }
 .leads, .leads button { font-size: .8rem }
 .caption button { pointer-events: auto }
 

@@ -1,4 +1,5 @@
 // The panel beside the sky.
+import browser
 import widgets/tabs
 import ../state/discoveries
 import ../state/observer
@@ -7,9 +8,24 @@ import ./observe { Observe }
 
 type Leaf = observe | logbook
 
-pub view Desk() {
-  var leaf = Leaf.observe
+var leaf = Leaf.observe
 
+// Brings the naming step into sight, from the row of leads down to the kinds or the logged name.
+pub action show_naming() {
+  restart if running
+
+  @leaf = :observe
+  await next_draw()
+  panel = document.element(".leaf").get_bounding_client_rect()
+  first = document.element(".leads")
+  last = document.element(".naming :is(.segmented, h3)")
+  if first.get_bounding_client_rect().top < panel.top
+      or last.get_bounding_client_rect().bottom > panel.bottom {
+    first.scroll_into_view(block: :start)
+  }
+}
+
+pub view Desk() {
   <aside class="desk">
     <tabs.Tabs
       id="desk"
@@ -49,7 +65,7 @@ pub view Desk() {
         :logbook => <LogPages
           on.visit={
             observer.visit(value.home, value.partner)
-            @leaf = :observe
+            show_naming()
           }
         />
       }

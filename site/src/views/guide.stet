@@ -2,6 +2,7 @@
 import ../rules/moons { Moon }
 import ../state/discoveries
 import ../state/observer
+import ./desk
 import ./figure { Figure }
 
 table Shape | title: Str  | home: Moon | partner: Moon | meaning: Str {
@@ -14,7 +15,13 @@ pub view FieldGuide() {
   <section class="guide">
     <h2>"What to look for"</h2>
     for shape in Shape.all {
-      <button class="plain plate" on.click={observer.visit(shape.home, shape.partner)}>
+      <button
+        class="plain plate"
+        on.click={
+          observer.visit(shape.home, shape.partner)
+          desk.show_naming()
+        }
+      >
         <Figure a={shape.home} b={shape.partner}/>
         <span><b>{shape.title}</b><span>{shape.meaning}</span><small>"Show me one"</small></span>
       </button>
@@ -36,7 +43,13 @@ pub view Leads(home: Moon) {
       }
     </p>
     if not observer.looking.leads_among(discoveries.missing).is_empty() {
-      <button class="link" on.click={observer.follow_lead(discoveries.missing)}>
+      <button
+        class="link"
+        on.click={
+          observer.follow_lead(discoveries.missing)
+          desk.show_naming()
+        }
+      >
         "Give me a lead"
       </button>
     }

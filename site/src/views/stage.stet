@@ -12,6 +12,7 @@ import ../rules/viewpoint { most_zoom }
 import ../state/motion
 import ../state/observer
 import ./caption
+import ./desk
 
 // What the latest frame drew.
 var targets: List<Target> = []
@@ -32,7 +33,9 @@ pub view Stage() {
 
   fn lift(event: PointerEvent) {
     if not @pointers.lift(event) { return }
+    before = observer.looking
     observer.tap(moon_at(@targets, Vector { x: event.x, y: event.y }) else return)
+    if observer.looking != before and observer.looking.pair() is not none { desk.show_naming() }
   }
 
   <canvas

@@ -1,0 +1,111 @@
+// What's in sight once the visitor has picked a pair.
+import test_tabs { BrowserTab, css, wait }
+import ./helpers { chosen, click_each, click_sky, open_page }
+
+with test_tabs
+
+fn open_at(width: Int, height: Int) -> BrowserTab {
+  tab = open_page()
+  tab.resize(width, height)
+  tab.click("Pause")
+  tab
+}
+
+fn is_within(tab: BrowserTab, target: Str, frame: Str) -> Bool {
+  (inner, outer) = (tab.bounding_box(target), tab.bounding_box(css(frame)))
+  max(outer.y, 0.0) <= inner.y and inner.y + inner.height <= outer.y + outer.height
+}
+
+// `last` is the three kinds, or the logged name.
+fn can_name(tab: BrowserTab, last: Str = ".naming .segmented") -> Bool {
+  in_panel = ["Give me a lead", css("h2", text: "Name what you see"), css(last)]
+  [css("#sky"), css(".leaf")].all(target => is_within(tab, target, "main"))
+    and in_panel.all(target => is_within(tab, target, ".leaf"))
+}
+
+// This changes whenever the panel scrolls.
+fn place(tab: BrowserTab) -> F64 { tab.bounding_box(css("h2", text: "Stand on a moon")).y }
+
+fn scroll_panel(tab: BrowserTab, pixels: F64) {
+  tab.scroll_by(css(".leaf"), 0.0, pixels)
+  wait(500ms)
+}
+
+test "on a phone, the field guide and each lead bring the form into sight" {
+  set_time_limit(120s)
+  (width, height) = each((390, 844), (320, 568), (780, 360))
+  tab = open_at(width, height)
+  tab.click(css(".guide button", showing: "Horseshoe"))
+  expect can_name(tab)
+  for _ in 0..3 {
+    tab.click("Give me a lead")
+    expect can_name(tab)
+  }
+
+  // This puts the button at the screen's lower edge.
+  scroll_panel(tab, tab.bounding_box("Give me a lead").y + 30.0 - F64(height))
+  expect is_within(tab, "Give me a lead", ".leaf") and not can_name(tab)
+  tab.click("Give me a lead")
+  expect can_name(tab)
+}
+
+test "on a wide screen, the same presses leave the panel at its top" {
+  tab = open_at(1440, 900)
+  top = place(tab)
+  for button in [
+    css(".guide button", showing: "Horseshoe"),
+    "Give me a lead",
+    "Give me a lead",
+    "Give me a lead",
+  ] {
+    tab.click(button)
+    expect can_name(tab) and place(tab) == top
+  }
+}
+
+test "the panel stays put for the grids of moons, and for a lead whose form already shows" {
+  tab = open_at(390, 844)
+  top = place(tab)
+  click_each(tab, ["Stand on Bolero", "Watch Polka", "Stand on Galop"])
+  expect not can_name(tab) and place(tab) == top
+  scroll_panel(tab, 200.0)
+  tab.click("Give me a lead")
+  expect can_name(tab) and place(tab) == top - 200.0
+}
+
+test "an entry in the logbook brings its name into sight" {
+  tab = open_at(390, 844)
+  click_each(tab, ["Stand on Jig", "Watch Reel", "Horseshoe", "Log it", css(".tally")])
+  tab.click(css(".entries button"))
+  expect can_name(tab, last: ".credit h3")
+}
+
+test "a tap on the sky brings the form into sight, from above it, below it or the logbook" {
+  set_time_limit(120s)
+  tab = open_at(390, 844)
+  click_each(tab, ["Stand on Pavane", "Watch Samba"])
+  match each(0, 1, 2) {
+    0 => scroll_panel(tab, -1000.0)
+    1 => scroll_panel(tab, 1000.0)
+    else => tab.click(css(".tally"))
+  }
+
+  wait(3s)
+  click_sky(tab, 0.0, -150.0)
+  expect chosen(tab) == "Pavane|Minuet" and can_name(tab)
+}
+
+test "a tap that picks no pair leaves the logbook open" {
+  tab = open_at(390, 844)
+  click_each(tab, ["Stand on Pavane", "Watch Minuet", css(".tally")])
+  wait(3s)
+
+  // The first is on her own moon, and the second stops watching Minuet.
+  for down in [161.0, -150.0] {
+    click_sky(tab, 0.0, down)
+    expect not tab.is_visible("Stand on Jig")
+  }
+
+  tab.click("Observe")
+  expect chosen(tab) == "Pavane"
+}
