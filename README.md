@@ -50,7 +50,7 @@ The compiler checks that only the sky writes a record, that only `propose` and `
 
 **Picking a pair brings "Name what you see" into sight,** if it's picked by a lead, the field guide, the logbook or a tap on the sky. The panel turns to Observe, and scrolls "Give me a lead" to its top, unless everything from there to the three kinds or the logged name already shows. The grids of moons don't scroll it. This is only tested.
 
-**Each saved entry is checked on its own.** One is left out if it's malformed, names an unknown moon, pairs a moon with itself, has a ratio that's unreduced or 1:1, or isn't borne out. If the rest repeat a pair, the first is kept. The page says how many were left out until the next save, which keeps the old text under the key "logbook.replaced". If a save is the first to meet the damage, the notice follows it. Text with no readable list is refused whole, the visitor is told, and the next save keeps it under "logbook.unread".
+**Each saved entry is checked on its own.** One is left out if it's malformed, names an unknown moon, pairs a moon with itself, has a ratio that's unreduced or 1:1, or isn't borne out. If the rest repeat a pair, the first is kept. The page says how many were left out until the next save, which keeps the old text under the key "logbook.replaced", if the browser has room. If a save is the first to meet the damage, the notice follows it. Text with no readable list is refused whole, the visitor is told, and the next save keeps it under "logbook.unread".
 
 It's proved that, of the entries that can be read, just each pair's first that's borne out is kept, with its order and its day, and that every other item in the list is counted. Reading the text into that list is only tested. So are the notices, and that the page judges by the opening record, which is the same on every visit.
 
@@ -70,7 +70,7 @@ The gravity, the views and the saving are only tested. The notes' pitches are te
 
 ## The code
 
-In site/src, rules/ has the gravity, the camera, the judging and the logbook, with no vars or views. state/ holds the running sky, the viewpoint and the saved logbook. draw/ paints the canvas, and views/ has the markup. time_controls.stet stands outside views/, so that it can't read the viewpoint.
+In site/src, rules/ has the gravity, the camera, the judging, the leads and the logbook, with no vars or views. state/ holds the running sky, the saved logbook and the viewpoint, which carries the round of leads and the half-made name. draw/ paints the canvas, and views/ has the markup. time_controls.stet stands outside views/, so that it can't read the viewpoint.
 
 The page uses Stet's look, icons, tabs, dialog, extra/gestures and the buttons of extra/zoomable. These parts were left:
 
