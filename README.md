@@ -20,7 +20,15 @@ It's written in Stet, whose pages are experimental, and has been tried only in C
 - It also checks that other files call just three of motion.stet's functions. It's proved that all three leave the sky as it was.
 - That doesn't cover what motion.stet's own tasks do, such as the clock's rate, or a viewpoint that's passed along by way of the browser, a view's handler or a var in rules/. Those are only tested. Page tests compare a visitor who sits still with one who changes the view, taps the sky, zooms, walks to the far side, and uses the field guide, a lead and the logbook.
 
-**A relationship is credited only when the recorded angles bear it out.** The record has each moon's angle four times a day, for the last 144 days. bond.stet says what has to be true of it:
+Nor does it change where a trip under way ends. Only her own use of a control for time does.
+
+**A moment is the same however she reached it.** The clock shows the half hour, and the sky is that of the time shown. Visits start at day 144, 00:00, the earliest moment, where a clock that's running backward pauses and faces forward again.
+
+**Every trip ends paused,** whether it's by day, slider or close pass. It keeps the speed, the direction, the viewpoint, a half-made name and the round of leads, and rings no chimes. A long one says that it's traveling, and a newer one replaces it. "Go to day" takes a whole number from 144 to 2,000, or to the latest day reached, and a logbook entry offers its day if it's in that range. The slider spans day 144 to the latest day reached, or to 288.
+
+**A jump to a close pass lands on one and skips none, and is the same from either moon.** A close pass is a half hour at which two moons are under 90° apart, as seen from the planet, and nearer than at any other within two days either way. A tie goes to the earlier. A jump looks 60 days ahead or back, and not before the earliest moment. Distances are true ones, to the nearest 1,000 km.
+
+**A relationship is credited only when the recorded angles bear it out.** The record has each moon's angle four times a day, for the 144 days up to the time shown. bond.stet says what has to be true of it:
 
 - In a *horseshoe*, the moons never draw level, and the gap between them both grows and shrinks by 270° or more.
 - In a *tadpole*, they never draw level, the partner keeps to the named side, and the gap both grows and shrinks by 10° or more.
