@@ -13,8 +13,8 @@ import ./views/stage { Stage }
 // Changing the viewpoint never changes the motion. Only the clock runs the sky on, and only the
 // time controls change the clock. package.stet rules out other ways in, and keeps the viewpoint
 // from both.
-claim never uses gravity.step except [sky.Sky.run]
-claim never uses sky.Sky.run except [motion.run, sky.Sky.new]
+claim never uses gravity.step except [sky.Sky.run, sky.Sky.new]
+claim never uses sky.Sky.run except [motion.run]
 claim never uses motion.set_speed except [TimeControls]
 claim never uses motion.play_or_pause except [TimeControls]
 

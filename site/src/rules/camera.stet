@@ -1,7 +1,8 @@
 // Turns the sky's memory into what's seen from a viewpoint. It only ever reads the sky.
 import math { pi, tau }
 import ./moons { Moon }
-import ./sky { Fix, Sky, trail_ticks }
+import ./orrery { Fix }
+import ./sky { Sky, trail_ticks }
 import ./vector { Vector }
 import ./viewpoint { Viewpoint }
 

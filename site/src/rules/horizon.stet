@@ -2,7 +2,8 @@
 // the orbits lie in one plane, so everything is seen along one arch from horizon to horizon.
 import math { pi, tau }
 import ./moons { Moon, kilometers_per_unit }
-import ./sky { Fix, Sky }
+import ./orrery { Fix }
+import ./sky { Sky }
 import ./vector { Vector }
 
 // The near side faces the planet.

@@ -1,96 +1,76 @@
 // The moving system, and its memory. Nothing here knows where anyone is looking from.
-import math { tau }
-import ./bond { Reading }
-import ./gravity { Body }
+import ./almanac { Almanac, ticks_per_reading }
 import ./moons { Moon }
-import ./record { Record, readings_per_day }
-import ./vector { Vector }
-
-// Time passes in whole ticks, so the moons take the same path at any speed and any frame rate.
-pub const ticks_per_day = 48
-const steps_per_tick = 2
+import ./orrery { Fix, ticks_per_day }
+import ./record { Record, days_kept, readings_per_day }
 
 pub const trail_ticks = 48 * ticks_per_day
+pub const record_ticks = days_kept * ticks_per_day
 
-// Where a moon was. The angle is in radians, and goes on growing from one lap to the next.
-pub data Fix { angle: F64, radius: F64 }
-pub Fix is vector
-
-pub fn Fix.position(self) -> Vector { Vector.polar(@radius, @angle) }
+// This is when the record is first full.
+pub const earliest_day = days_kept
+pub const earliest_tick = earliest_day * ticks_per_day
 
 pub type Sky {
-  bodies: List<Body>,
-  // Each moon has a ring of fixes, in which the newest is at `ticks % trail_ticks`.
-  trails: List<List<Fix>>,
-  pub readonly record: Record = Record(),
-  pub readonly ticks: Int = 0,
+  almanac: Almanac,
+  pub readonly record: Record,
+  pub readonly ticks: Int = earliest_tick,
   part_tick: F64 = 0.0,
 }
+  claim @ticks >= earliest_tick
+  // A new sky has the true record of its time, and no way of moving it can spoil that.
+  claim every method {
+    if is_true_record(old @record, old @ticks) { is_true_record(@record, @ticks) }
+  }
 
 // The sky as a visitor finds it, with a full record already made.
 pub fn Sky.new() -> Sky {
-  bodies = gravity.launch_all()
-  trails = bodies.map(body => List.filled(trail_ticks, fix_near(body.position, 0.0)))
-  var sky = Sky { bodies, trails }
-  sky.take_reading()
-  sky.run(F64(record.days_kept))
-  sky
+  claim result.ticks == earliest_tick and is_true_record(result.record, result.ticks)
+
+  var history = Almanac()
+  history.open(0, earliest_tick)
+  Sky { record: record_at(history, earliest_tick), almanac: history }
+}
+
+pub fn Sky.go_to(edit self, tick: Int) {
+  require tick >= earliest_tick
+
+  @almanac.open(tick - record_ticks, tick)
+  if tick / ticks_per_reading != @ticks / ticks_per_reading { @record = record_at(@almanac, tick) }
+  @ticks = tick
+  @part_tick = 0.0
 }
 
 pub fn Sky.run(edit self, days: F64) {
-  @part_tick += days * F64(ticks_per_day)
-  while @part_tick >= 1.0 {
-    @part_tick -= 1.0
-    @tick()
+  passed = @part_tick + days * F64(ticks_per_day)
+  whole = passed.floor().to_int() else panic("that's no length of time")
+  @go_to(@ticks + whole)
+  @part_tick = passed - passed.floor()
+}
+
+// It has every reading of the 144 days up to that tick, with each moon's angle as its own.
+spec fn is_true_record(kept: Record, tick: Int) -> Bool {
+  oldest = tick - tick % ticks_per_reading - record_ticks
+  kept.rows.size == days_kept * readings_per_day + 1 and every at, angles in kept.rows {
+    almanac.is_true_reading(angles, oldest + at * ticks_per_reading)
   }
 }
 
-fn Sky.tick(edit self) {
-  for _ in 0..steps_per_tick {
-    gravity.step(edit @bodies, 1.0 / F64(ticks_per_day * steps_per_tick))
+fn record_at(history: Almanac, tick: Int) -> Record {
+  claim is_true_record(result, tick)
+
+  oldest = tick - tick % ticks_per_reading - record_ticks
+  var made = Record()
+  for row in 0..=(days_kept * readings_per_day) {
+    made.add(history.reading(oldest + row * ticks_per_reading))
   }
 
-  @ticks += 1
-  for moon in Moon.all {
-    fix = fix_near(@bodies[Int(moon)].position, @earlier(moon, 1).angle)
-    @trails[Int(moon)][@ticks % trail_ticks] = fix
-  }
-
-  if @ticks % (ticks_per_day / readings_per_day) == 0 { @take_reading() }
-}
-
-fn Sky.take_reading(edit self) {
-  // The newest reading of any pair has those two moons' own angles.
-  claim every home: Moon {
-    every partner: Moon {
-      @record.between(home, partner).last()
-        == Reading { home: @steady_degrees(home), partner: @steady_degrees(partner) }
-    }
-  }
-
-  angles = Moon.all.map(moon => @steady_degrees(moon))
-  @record.add(angles)
-}
-
-// Of all the angles that point at this position, it takes the nearest to `angle`.
-fn fix_near(position: Vector, angle: F64) -> Fix {
-  bearing = position.angle()
-  Fix { angle: bearing + tau * ((angle - bearing) / tau).round(), radius: position.length() }
-}
-
-// The mean longitude, which is the moon's angle without the hurry and dawdle of an oval orbit.
-fn Sky.steady_degrees(self, moon: Moon) -> Int {
-  angle = @earlier(moon, 0).angle - @bodies[Int(moon)].head_start()
-  angle.to_degrees().round().to_int() else panic("a moon has escaped")
+  made
 }
 
 pub fn Sky.day(self) -> Int { @ticks / ticks_per_day }
 
-fn Sky.earlier(self, moon: Moon, ticks_ago: Int) -> Fix {
-  require 0 <= ticks_ago < trail_ticks
-
-  @trails[Int(moon)][(@ticks - ticks_ago).floor_mod(trail_ticks)]
-}
+fn Sky.earlier(self, moon: Moon, ticks_ago: Int) -> Fix { @almanac.fix(moon, @ticks - ticks_ago) }
 
 // Where to show a moon. That's between its last two fixes, so that slow motion is smooth.
 pub fn Sky.now(self, moon: Moon) -> Fix {
@@ -104,11 +84,5 @@ pub fn Sky.seen(self, moon: Moon, age: Int) -> Fix {
 
 // The nearest to the planet and the farthest from it that a moon has lately been.
 pub fn Sky.lane(self, moon: Moon) -> (F64, F64) {
-  var nearest = F64.infinity(), farthest = 0.0
-  for fix in @trails[Int(moon)] {
-    nearest = min(nearest, fix.radius)
-    farthest = max(farthest, fix.radius)
-  }
-
-  (nearest, farthest)
+  @almanac.lane(moon, @ticks + 1 - trail_ticks, @ticks)
 }

@@ -1,3 +1,5 @@
+import ./orrery { Orrery }
+
 test "the moons take the same path however the time is cut up" {
   var at_once = Sky(), in_pieces = Sky()
   at_once.run(8.0)
@@ -23,5 +25,53 @@ test "a moon glides between ticks" {
     before = sky.now(:hora).angle
     sky.run(0.00365)
     expect (sky.now(:hora).angle - before).to_degrees().is_near(0.36, 0.02)
+  }
+}
+
+// The model is a clock that simply runs there from the launch, and notes what it passes.
+fn expect_as_if_run(sky: Sky, last: Int) {
+  var system = Orrery(), noted = Record(), trails = Moon.all.map(_ => List<Fix>())
+  for tick in 0..=last {
+    if tick % 12 == 0 { noted.add(Moon.all.map(moon => system.steady_degrees(moon))) }
+    if tick > last - trail_ticks {
+      for moon in Moon.all { trails[Int(moon)].push(system.fix(moon)) }
+    }
+
+    system = system.next()
+  }
+
+  expect sky.ticks == last and sky.record == noted
+  for moon in Moon.all {
+    trail = trails[Int(moon)].reversed()
+    radii = trail.map(fix => fix.radius)
+    expect sky.now(moon) == trail[1]
+    expect every age in 1..trail_ticks { sky.seen(moon, age) == trail[age] }
+    expect radii.min() == sky.lane(moon).0 and radii.max() == sky.lane(moon).1
+  }
+}
+
+type Soon = Int where 0 <= it <= 400 * ticks_per_day
+type Move = go(Soon) | run(u8)
+
+test "a moment is the same however it's reached" (moves: [Move; 5], last: Soon) {
+  set_time_limit(120s)
+  var sky = Sky()
+  for move in moves {
+    match move {
+      :go(ticks) => sky.go_to(earliest_tick + ticks)
+      :run(tenths) => sky.run(F64(tenths) / 10.0)
+    }
+  }
+
+  sky.go_to(earliest_tick + last)
+  expect_as_if_run(sky, earliest_tick + last)
+}
+
+test "a moment is the same once its chapters have been dropped and worked out again" {
+  set_time_limit(120s)
+  var sky = Sky()
+  for tick in [2500 * 48 + 7, 150 * 48 + 11, 400 * 48 - 1, 2400 * 48] {
+    sky.go_to(tick)
+    expect_as_if_run(sky, tick)
   }
 }
