@@ -47,6 +47,7 @@ h1 { margin: 0; font-size: 1.7rem; font-weight: 400; color: var(--gold) }
 
 .time { display: flex; align-items: center; gap: .5rem }
 .day { color: var(--faint); font-variant-numeric: tabular-nums; white-space: nowrap }
+.backward[aria-pressed="true"] { background: var(--gold); color: var(--night) }
 .caption { margin: .3rem 0 0; color: var(--faint); line-height: 1.4 }
 .option { position: absolute; inset: auto auto .9rem 1.4rem; color: var(--faint) }
 
@@ -222,6 +223,9 @@ h1 { margin: 0; font-size: 1.7rem; font-weight: 400; color: var(--gold) }
   .caption { margin: 0; font-size: .8rem }
   .stage > header { inset: .5rem auto auto .8rem }
   .stage > footer { justify-content: center; gap: .35rem 1rem; padding: .4rem }
+  .time { gap: .3rem }
+  .backward { padding-inline: .45rem }
+  .backward span { display: none }
   .option { inset: auto auto .5rem .8rem; font-size: .8rem }
   .range { bottom: 2.5rem; font-size: 1rem }
   .leaf { padding-inline: .8rem }
@@ -233,4 +237,9 @@ h1 { margin: 0; font-size: 1.7rem; font-weight: 400; color: var(--gold) }
   .stage > header { position: static; max-width: none; min-height: 4.4rem; padding: .4rem .8rem 0 }
   .desk { flex: 1; width: auto; min-height: 0; border-left: 0; border-top: 1px solid var(--line) }
   .desk [role="tablist"] { padding: 0 .8rem }
+}
+
+@media (max-width: 24rem) {
+  .day { font-size: .8rem }
+  .time .segmented > button { padding-inline: .4rem }
 }

@@ -17,6 +17,7 @@ claim never uses gravity.step except [sky.Sky.run, sky.Sky.new]
 claim never uses sky.Sky.run except [motion.run]
 claim never uses motion.set_speed except [TimeControls]
 claim never uses motion.play_or_pause except [TimeControls]
+claim never uses motion.turn_around except [TimeControls]
 
 // The logbook changes only by a proposal, or by erasing it.
 claim never uses Storage.set except [discoveries.propose, discoveries.erase]

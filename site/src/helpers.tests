@@ -8,6 +8,13 @@ pub fn open_page(browser: Str = "tab") -> BrowserTab {
   tab
 }
 
+// The clock is at day 144, 00:00.
+pub fn open_paused(browser: Str = "tab") -> BrowserTab {
+  tab = open_page(browser: browser)
+  tab.click("Pause")
+  tab
+}
+
 pub fn click_each(tab: BrowserTab, buttons: [Str]) {
   for button in buttons { tab.click(button) }
 }
@@ -23,8 +30,11 @@ pub fn log_rhythm(tab: BrowserTab, partner: Str, partner_laps: Int, home: Str, h
 
 pub fn text_of(tab: BrowserTab, selector: Str) -> Text { tab.texts(css(selector)).join("|") }
 
+pub fn clock(tab: BrowserTab) -> Text { text_of(tab, ".day") }
+
 pub fn day(tab: BrowserTab) -> Int {
-  text_of(tab, ".day").strip_prefix("Day ")?.to_int() else panic("the day isn't shown")
+  clock(tab).cut_text(", ").0.replace(",", "").strip_prefix("Day ")?.to_int()
+    else panic("the day isn't shown")
 }
 
 // The color, as #rrggbb, that's this many pixels right of the middle of the sky and down from it.

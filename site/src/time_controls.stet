@@ -1,11 +1,21 @@
 // The controls for the clock. They're kept out of views/, so that package.stet can deny them any
 // sight of the viewpoint.
 import icons { Icon }
+import ./rules/words
 import ./state/motion { Speed }
 
 pub view TimeControls() {
   <div class="time">
-    <span class="day">"Day {motion.day.with_commas()}"</span>
+    <span class="day">"Day {words.moment(motion.ticks)}"</span>
+    <button
+      class="backward"
+      aria-label="Run backward"
+      aria-pressed={motion.is_backward}
+      on.click={motion.turn_around()}
+    >
+      <Icon name={icons.rewind}/>
+      <span>"Run backward"</span>
+    </button>
     <button
       class="icon"
       aria-label={if motion.is_playing { "Pause" } else { "Play" }}

@@ -1,7 +1,7 @@
 // The moving system, and its memory. Nothing here knows where anyone is looking from.
 import ./almanac { Almanac, ticks_per_reading }
 import ./moons { Moon }
-import ./orrery { Fix, ticks_per_day }
+import ./orrery { Fix, run_to, ticks_per_day }
 import ./record { Record, days_kept, readings_per_day }
 
 pub const trail_ticks = 48 * ticks_per_day
@@ -28,22 +28,27 @@ pub fn Sky.new() -> Sky {
   claim result.ticks == earliest_tick and is_true_record(result.record, result.ticks)
 
   var history = Almanac()
-  history.open(0, earliest_tick)
+  history.open(0, earliest_tick + 1)
   Sky { record: record_at(history, earliest_tick), almanac: history }
 }
 
 pub fn Sky.go_to(edit self, tick: Int) {
   require tick >= earliest_tick
+  claim @ticks == tick and @is_settled()
 
-  @almanac.open(tick - record_ticks, tick)
+  @almanac.open(tick - record_ticks, tick + 1)
   if tick / ticks_per_reading != @ticks / ticks_per_reading { @record = record_at(@almanac, tick) }
   @ticks = tick
   @part_tick = 0.0
 }
 
+pub fn Sky.settle(edit self) { @part_tick = 0.0 }
+
+// If `days` is negative it runs backward, as far as the earliest moment.
 pub fn Sky.run(edit self, days: F64) {
   passed = @part_tick + days * F64(ticks_per_day)
   whole = passed.floor().to_int() else panic("that's no length of time")
+  if @ticks + whole < earliest_tick { return @go_to(earliest_tick) }
   @go_to(@ticks + whole)
   @part_tick = passed - passed.floor()
 }
@@ -70,16 +75,23 @@ fn record_at(history: Almanac, tick: Int) -> Record {
 
 pub fn Sky.day(self) -> Int { @ticks / ticks_per_day }
 
-fn Sky.earlier(self, moon: Moon, ticks_ago: Int) -> Fix { @almanac.fix(moon, @ticks - ticks_ago) }
+// Whether it's on the half hour itself, and not on its way to the next.
+pub fn Sky.is_settled(self) -> Bool { @part_tick == 0.0 }
 
-// Where to show a moon. That's between its last two fixes, so that slow motion is smooth.
+// Where to show a moon. While the clock runs that's between two fixes, so that slow motion is
+// smooth.
 pub fn Sky.now(self, moon: Moon) -> Fix {
-  @earlier(moon, 1) + (@earlier(moon, 0) - @earlier(moon, 1)) * @part_tick
+  claim if @is_settled() { identical(result, run_to(@ticks).fix(moon)) }
+
+  here = @almanac.fix(moon, @ticks)
+  if @is_settled() { here } else { here + (@almanac.fix(moon, @ticks + 1) - here) * @part_tick }
 }
 
 // A point of a moon's trail, which starts from where the moon is shown.
 pub fn Sky.seen(self, moon: Moon, age: Int) -> Fix {
-  if age == 0 { @now(moon) } else { @earlier(moon, age) }
+  claim if age > 0 { identical(result, run_to(@ticks + 1 - age).fix(moon)) }
+
+  if age == 0 { @now(moon) } else { @almanac.fix(moon, @ticks + 1 - age) }
 }
 
 // The nearest to the planet and the farthest from it that a moon has lately been.

@@ -19,12 +19,14 @@ test "the record holds the last 144 days, with no lap lost" {
   expect F64(readings[576].partner - readings[0].partner).is_near(18_383.0, 5.0)
 }
 
-test "a moon glides between ticks" {
+test "a moon glides between ticks, either way" {
+  way = each(1.0, -1.0)
   var sky = Sky()
+  sky.run(1.0)
   for _ in 0..20 {
     before = sky.now(:hora).angle
-    sky.run(0.00365)
-    expect (sky.now(:hora).angle - before).to_degrees().is_near(0.36, 0.02)
+    sky.run(0.00365 * way)
+    expect (sky.now(:hora).angle - before).to_degrees().is_near(0.36 * way, 0.02)
   }
 }
 
@@ -44,14 +46,14 @@ fn expect_as_if_run(sky: Sky, last: Int) {
   for moon in Moon.all {
     trail = trails[Int(moon)].reversed()
     radii = trail.map(fix => fix.radius)
-    expect sky.now(moon) == trail[1]
-    expect every age in 1..trail_ticks { sky.seen(moon, age) == trail[age] }
+    expect sky.now(moon) == trail[0]
+    expect every age in 1..trail_ticks { sky.seen(moon, age) == trail[age - 1] }
     expect radii.min() == sky.lane(moon).0 and radii.max() == sky.lane(moon).1
   }
 }
 
 type Soon = Int where 0 <= it <= 400 * ticks_per_day
-type Move = go(Soon) | run(u8)
+type Move = go(Soon) | run(i8)
 
 test "a moment is the same however it's reached" (moves: [Move; 5], last: Soon) {
   set_time_limit(120s)
@@ -74,4 +76,16 @@ test "a moment is the same once its chapters have been dropped and worked out ag
     sky.go_to(tick)
     expect_as_if_run(sky, tick)
   }
+}
+
+test "running backward retraces every moment, and stops at the earliest" {
+  var sky = Sky()
+  sky.run(10.0)
+  for count in 1..=13 {
+    sky.run(-0.75)
+    expect_as_if_run(sky, 154 * 48 - 36 * count)
+  }
+
+  sky.run(-0.26)
+  expect_as_if_run(sky, 144 * 48)
 }

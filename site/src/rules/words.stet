@@ -1,8 +1,17 @@
-// How relationships, and doubts about them, are put to the visitor.
+// How times, relationships and doubts about them are put to the visitor.
 import ./bond { Bond, Side }
+import ./orrery { ticks_per_day }
 import ./ratio { most_laps }
 import ./survey { Relationship }
 import ./verdict { Doubt }
+
+// As in "155, 08:30", to follow the word "day".
+pub fn moment(tick: Int) -> Text {
+  minutes = tick % ticks_per_day * 24 * 60 / ticks_per_day
+  "{(tick / ticks_per_day).with_commas()}, {(minutes / 60).zero_pad(2)}:{(minutes % 60).zero_pad(2)}"
+}
+
+expect moment(155 * 48 + 17) == "155, 08:30" and moment(2000 * 48 - 1) == "1,999, 23:30"
 
 pub fn name(bond: Bond) -> Text {
   match bond {

@@ -1,5 +1,5 @@
 // The running sky. Only this file can change it, and this file knows nothing of the viewpoint.
-import ../rules/sky { Sky }
+import ../rules/sky { Sky, earliest_tick }
 
 pub table Speed | label: Str | days_per_second: F64 {
   slow          | "¼×"       | 0.25
@@ -14,11 +14,13 @@ const longest_frame_seconds = 0.25
 pub var sky = Sky()
 pub var speed = Speed.normal
 pub var is_playing = not is_unwelcome()
+pub var is_backward = false
 
+pub live ticks = @sky.ticks
 pub live day = @sky.day()
 pub live record = @sky.record
 
-// package.stet lets other files call just these three functions, and none of them moves a moon.
+// package.stet lets other files call just these four functions, and none of them changes the time.
 pub fn is_unwelcome() -> Bool {
   claim identical(@sky, old @sky) and @speed == old @speed and @is_playing == old @is_playing
 
@@ -32,9 +34,21 @@ pub fn set_speed(chosen: Speed) {
 }
 
 pub fn play_or_pause() {
-  claim identical(@sky, old @sky)
+  claim @sky.ticks == old @sky.ticks and @sky.is_settled()
 
   @is_playing = not @is_playing
+  @sky.settle()
+}
+
+pub fn turn_around() {
+  claim identical(@sky, old @sky)
+
+  @is_backward = not @is_backward
+}
+
+fn pause() {
+  @is_playing = false
+  @sky.settle()
 }
 
 task run {
@@ -43,7 +57,12 @@ task run {
   var last_frame = await Window.next_frame()
   loop {
     now = await Window.next_frame()
-    @sky.run(min((now - last_frame) / 1000.0, longest_frame_seconds) * @speed.days_per_second)
+    days = min((now - last_frame) / 1000.0, longest_frame_seconds) * @speed.days_per_second
     last_frame = now
+    @sky.run(if @is_backward { -days } else { days })
+    if @is_backward and @sky.ticks == earliest_tick {
+      pause()
+      @is_backward = false
+    }
   }
 }
