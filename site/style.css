@@ -36,9 +36,10 @@ h1, h2, h3 { font-family: var(--font-heading) }
 h1 { margin: 0; font-size: 1.7rem; font-weight: 400; color: var(--gold) }
 
 .stage > footer {
+  position: relative;
   display: flex;
   flex-wrap: wrap;
-  gap: .6rem 1rem;
+  gap: .5rem 1rem;
   justify-content: space-between;
   padding: .6rem 1rem;
   border-top: 1px solid var(--line);
@@ -59,6 +60,29 @@ h1 { margin: 0; font-size: 1.7rem; font-weight: 400; color: var(--gold) }
   font-variant-numeric: lining-nums tabular-nums;
   text-align: center;
   pointer-events: none;
+}
+
+/* Trips in time. */
+
+.travel { display: flex; flex-wrap: wrap; align-items: center; justify-content: end; gap: 0 1rem; width: 100% }
+.travel p { width: 100%; margin: 0; text-align: end }
+.travel form { display: flex; align-items: center; gap: .4rem }
+.travel label { color: var(--faint); font-weight: 400; white-space: nowrap }
+#day { width: 4rem }
+
+.traveling { position: absolute; inset: auto 0 calc(100% + 3.5rem); margin: 0; text-align: center; pointer-events: none }
+
+/* It waits a moment, so that it doesn't flicker on a short trip. */
+.traveling span {
+  padding: .4rem .8rem;
+  border: 1px solid var(--gold);
+  border-radius: 1rem;
+  background: var(--panel);
+  animation: appear .1s .15s backwards;
+}
+
+@keyframes appear {
+  from { opacity: 0 }
 }
 
 /* The desk beside it. */
@@ -224,6 +248,7 @@ h1 { margin: 0; font-size: 1.7rem; font-weight: 400; color: var(--gold) }
   .stage > header { inset: .5rem auto auto .8rem }
   .stage > footer { justify-content: center; gap: .35rem 1rem; padding: .4rem }
   .time { gap: .3rem }
+  .travel { gap: 0 .6rem; padding-inline: .4rem }
   .backward { padding-inline: .45rem }
   .backward span { display: none }
   .option { inset: auto auto .5rem .8rem; font-size: .8rem }
@@ -233,7 +258,7 @@ h1 { margin: 0; font-size: 1.7rem; font-weight: 400; color: var(--gold) }
 
 @media (max-width: 60rem) and (orientation: portrait) {
   .observatory { flex-direction: column }
-  .stage { flex: 0 0 min(62dvh, 100vw + 8.5rem) }
+  .stage { flex: 0 0 min(66dvh, 100dvh - 13.5rem, 100vw + 11rem) }
   .stage > header { position: static; max-width: none; min-height: 4.4rem; padding: .4rem .8rem 0 }
   .desk { flex: 1; width: auto; min-height: 0; border-left: 0; border-top: 1px solid var(--line) }
   .desk [role="tablist"] { padding: 0 .8rem }

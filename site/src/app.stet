@@ -10,14 +10,16 @@ import ./views/controls { ModeControls }
 import ./views/desk { Desk }
 import ./views/stage { Stage }
 
-// Changing the viewpoint never changes the motion. Only the clock runs the sky on, and only the
-// time controls change the clock. package.stet rules out other ways in, and keeps the viewpoint
-// from both.
-claim never uses gravity.step except [sky.Sky.run, sky.Sky.new]
+// Changing the viewpoint never changes the motion. Only the clock and a trip move the sky, and only
+// the time controls change the clock or call for a trip. package.stet rules out other ways in, and
+// keeps the viewpoint from them all.
+claim never uses gravity.step except [sky.Sky.new, sky.Sky.go_to, sky.Sky.prepare]
 claim never uses sky.Sky.run except [motion.run]
+claim never uses sky.Sky.go_to except [motion.run, motion.journey]
 claim never uses motion.set_speed except [TimeControls]
 claim never uses motion.play_or_pause except [TimeControls]
 claim never uses motion.turn_around except [TimeControls]
+claim never uses motion.travel except [TimeControls]
 
 // The logbook changes only by a proposal, or by erasing it.
 claim never uses Storage.set except [discoveries.propose, discoveries.erase]

@@ -1,9 +1,10 @@
-import test_tabs { BrowserTab, css, open_blank_tab }
+import test_tabs { BrowserTab, css, becomes_true, open_blank_tab }
 
-// Four frames a second keep a long wait quick.
+// Four frames a second keep a long wait quick. The window leaves the sky 896 pixels by 748.
 pub fn open_page(browser: Str = "tab") -> BrowserTab {
   tab = open_blank_tab(browser: browser)
   tab.set_frame_rate(4)
+  tab.resize(1280, 840)
   tab.visit("/")
   tab
 }
@@ -31,6 +32,20 @@ pub fn log_rhythm(tab: BrowserTab, partner: Str, partner_laps: Int, home: Str, h
 pub fn text_of(tab: BrowserTab, selector: Str) -> Text { tab.texts(css(selector)).join("|") }
 
 pub fn clock(tab: BrowserTab) -> Text { text_of(tab, ".day") }
+
+pub fn is_traveling(tab: BrowserTab) -> Bool { text_of(tab, ".traveling") != "" }
+
+pub fn finish_trip(tab: BrowserTab) { expect becomes_true(20s, () => not is_traveling(tab)) }
+
+pub fn ask_for_day(tab: BrowserTab, typed: Str) {
+  tab.type("Go to day", typed)
+  tab.click("Go")
+}
+
+pub fn go_to_day(tab: BrowserTab, wanted: Int) {
+  ask_for_day(tab, "{wanted}")
+  finish_trip(tab)
+}
 
 pub fn day(tab: BrowserTab) -> Int {
   clock(tab).cut_text(", ").0.replace(",", "").strip_prefix("Day ")?.to_int()

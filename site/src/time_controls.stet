@@ -5,6 +5,8 @@ import ./rules/words
 import ./state/motion { Speed }
 
 pub view TimeControls() {
+  var typed = ""
+
   <div class="time">
     <span class="day">"Day {words.moment(motion.ticks)}"</span>
     <button
@@ -31,4 +33,23 @@ pub view TimeControls() {
       }
     </div>
   </div>
+  <div class="travel">
+    <p id="range-of-days" class="objection" role="status">
+      if motion.refusal == :out_of_range { {words.range_of_days(motion.latest_day)} }
+    </p>
+    <form on.submit={motion.travel(:typed(@typed))}>
+      <label for="day">"Go to day"</label>
+      <input
+        id="day"
+        inputmode="numeric"
+        autocomplete="off"
+        aria-describedby="range-of-days"
+        value={edit @typed}
+      />
+      <button>"Go"</button>
+    </form>
+  </div>
+  <p class="traveling" role="status">
+    if motion.destination is some(tick) { <span>"Traveling to day {words.moment(tick)}…"</span> }
+  </p>
 }

@@ -6,6 +6,7 @@ import ./record { readings_per_day }
 
 pub const ticks_per_reading = ticks_per_day / readings_per_day
 const chapter_ticks = 8 * ticks_per_day
+const chapters_per_frame = 6
 
 // A chapter takes about 80 KB. Those that are further than this from the ones in use are dropped,
 // and worked out again if they're wanted.
@@ -83,6 +84,14 @@ pub fn Almanac.open(edit self, first_tick: Int, last_tick: Int) {
     @write(number)
     @drop_outside(first - spare_chapters, last + spare_chapters)
   }
+}
+
+// Does a frame's share of the work that's needed to reach a tick for the first time, and returns
+// whether that was all.
+pub fn Almanac.write_toward(edit self, tick: Int) -> Bool {
+  needed = tick / chapter_ticks + 1
+  for number in @chapters.size..min(needed, @chapters.size + chapters_per_frame) { @write(number) }
+  @chapters.size >= needed
 }
 
 fn Almanac.write(edit self, number: Int) {

@@ -16,6 +16,8 @@ pub type Sky {
   pub readonly record: Record,
   pub readonly ticks: Int = earliest_tick,
   part_tick: F64 = 0.0,
+  // The latest day that it has been at.
+  pub readonly latest_day: Int = earliest_day,
 }
   claim @ticks >= earliest_tick
   // A new sky has the true record of its time, and no way of moving it can spoil that.
@@ -35,11 +37,20 @@ pub fn Sky.new() -> Sky {
 pub fn Sky.go_to(edit self, tick: Int) {
   require tick >= earliest_tick
   claim @ticks == tick and @is_settled()
+  claim @latest_day == max(old @latest_day, tick / ticks_per_day)
 
   @almanac.open(tick - record_ticks, tick + 1)
   if tick / ticks_per_reading != @ticks / ticks_per_reading { @record = record_at(@almanac, tick) }
   @ticks = tick
   @part_tick = 0.0
+  @latest_day = max(@latest_day, @day())
+}
+
+// Works a little way toward a far-off tick, without moving. Returns true once `go_to` is quick.
+pub fn Sky.prepare(edit self, tick: Int) -> Bool {
+  claim identical(self, Sky { ..old self, almanac: @almanac })
+
+  @almanac.write_toward(tick)
 }
 
 pub fn Sky.settle(edit self) { @part_tick = 0.0 }

@@ -2,7 +2,9 @@
 import ./bond { Bond, Side }
 import ./orrery { ticks_per_day }
 import ./ratio { most_laps }
+import ./sky { earliest_day }
 import ./survey { Relationship }
+import ./trips
 import ./verdict { Doubt }
 
 // As in "155, 08:30", to follow the word "day".
@@ -12,6 +14,10 @@ pub fn moment(tick: Int) -> Text {
 }
 
 expect moment(155 * 48 + 17) == "155, 08:30" and moment(2000 * 48 - 1) == "1,999, 23:30"
+
+pub fn range_of_days(latest_day: Int) -> Text {
+  "Enter a whole number from {earliest_day} to {trips.last_day(latest_day).with_commas()}."
+}
 
 pub fn name(bond: Bond) -> Text {
   match bond {

@@ -1,0 +1,37 @@
+// Where each trip in time ends, or why it's refused.
+import ./orrery { ticks_per_day }
+import ./sky { Sky, earliest_day }
+
+// She can go this far at once, and beyond it only to a day that she has reached.
+const open_days = 2000
+
+pub type Trip = typed(Text) | day(Int)
+pub type Refusal = out_of_range
+pub type Plan = go(tick: Int) | refuse(Refusal)
+
+pub fn last_day(latest_day: Int) -> Int { max(open_days, latest_day) }
+
+pub fn is_in_range(day: Int, latest_day: Int) -> Bool {
+  earliest_day <= day <= last_day(latest_day)
+}
+
+pub fn plan(sky: Sky, trip: Trip) -> Plan {
+  match trip {
+    :typed(text) => plan_day(read_day(text) else return :refuse(:out_of_range), sky.latest_day)
+    :day(day) => plan_day(day, sky.latest_day)
+  }
+}
+
+fn plan_day(day: Int, latest_day: Int) -> Plan {
+  claim (result is :go(_)) == (144 <= day and (day <= 2000 or day <= latest_day))
+  claim if result is :go(tick) { tick == day * 48 }
+
+  if is_in_range(day, latest_day) { :go(day * ticks_per_day) } else { :refuse(:out_of_range) }
+}
+
+// The page writes "2,000", so she may too.
+fn read_day(text: Str) -> Int? {
+  written = text.trim()
+  day = try written.replace(",", "").to_int()
+  if written.has(',') and written != day.with_commas() { none } else { day }
+}
