@@ -66,6 +66,7 @@ h1 { margin: 0; font-size: 1.7rem; font-weight: 400; color: var(--gold) }
 
 .travel { display: flex; flex-wrap: wrap; align-items: center; justify-content: end; gap: 0 1rem; width: 100% }
 .travel p { width: 100%; margin: 0; text-align: end }
+.travel [type="range"] { flex: 1; width: 0; height: 2rem }
 .travel form { display: flex; align-items: center; gap: .4rem }
 .travel label { color: var(--faint); font-weight: 400; white-space: nowrap }
 #day { width: 4rem }

@@ -1,6 +1,5 @@
 import test_tabs { BrowserTab, becomes_true, css, open_blank_tab, wait }
-import ./helpers { chosen, click_each, click_sky, color_from_middle, day, open_page, text_of }
-import ./rules/moons { Moon }
+import ./helpers { chosen, click_each, click_sky, color_from_middle, day, distances, open_page, text_of }
 import ./rules/vector { Vector }
 
 with test_tabs
@@ -139,15 +138,6 @@ test "from Jig's surface, Reel approaches, stops short and retreats" {
 
   tab.click("Walk to the far side")
   expect text_of(tab, ".range").contains("below the horizon")
-}
-
-// Where every moon is, as measured from Hora.
-fn distances(tab: BrowserTab) -> List<Text> {
-  click_each(tab, ["Stand on Hora", "Surface"])
-  Moon.all.filter(moon => moon != :hora).map(moon => {
-    tab.click("Watch {moon.title}")
-    text_of(tab, ".day, .range, .laps")
-  })
 }
 
 // One visitor does `wander`, while another sits still. Both then pause, on `last_day`.

@@ -1,4 +1,5 @@
 import test_tabs { BrowserTab, css, becomes_true, open_blank_tab }
+import ./rules/moons { Moon }
 
 // Four frames a second keep a long wait quick. The window leaves the sky 896 pixels by 748.
 pub fn open_page(browser: Str = "tab") -> BrowserTab {
@@ -67,3 +68,12 @@ pub fn click_sky(tab: BrowserTab, right: F64, down: F64) {
 }
 
 pub fn chosen(tab: BrowserTab) -> Text { text_of(tab, ".moons [aria-pressed=true]") }
+
+// Where every moon is, as measured from Hora.
+pub fn distances(tab: BrowserTab) -> List<Text> {
+  click_each(tab, ["Stand on Hora", "Surface"])
+  Moon.all.filter(moon => moon != :hora).map(moon => {
+    tab.click("Watch {moon.title}")
+    text_of(tab, ".day, .range, .laps")
+  })
+}

@@ -1,11 +1,17 @@
 // The controls for the clock. They're kept out of views/, so that package.stet can deny them any
 // sight of the viewpoint.
 import icons { Icon }
+import ./rules/orrery { ticks_per_day }
+import ./rules/sky { earliest_day }
+import ./rules/trips
 import ./rules/words
 import ./state/motion { Speed }
 
 pub view TimeControls() {
   var typed = ""
+
+  // The thumb stays where she put it while the sky catches up.
+  live thumb = (motion.destination else motion.ticks) / ticks_per_day
 
   <div class="time">
     <span class="day">"Day {words.moment(motion.ticks)}"</span>
@@ -37,6 +43,14 @@ pub view TimeControls() {
     <p id="range-of-days" class="objection" role="status">
       if motion.refusal == :out_of_range { {words.range_of_days(motion.latest_day)} }
     </p>
+    <input
+      type="range"
+      aria-label="Day"
+      min={earliest_day}
+      max={trips.last_slider_day(motion.latest_day)}
+      value={@thumb}
+      on.input={motion.travel(:day(value))}
+    />
     <form on.submit={motion.travel(:typed(@typed))}>
       <label for="day">"Go to day"</label>
       <input

@@ -1,8 +1,8 @@
 // The clock, and the controls that move it.
-import test_tabs { BrowserTab, wait }
+import test_tabs { BrowserTab, css, wait }
 import ./helpers {
-  ask_for_day, chosen, click_each, clock, day, finish_trip, go_to_day, is_traveling, open_page,
-  open_paused, text_of,
+  ask_for_day, chosen, click_each, clock, day, distances, finish_trip, go_to_day, is_traveling,
+  open_page, open_paused, text_of,
 }
 import ./rules/horizon
 import ./rules/sky { Sky }
@@ -141,4 +141,89 @@ test "a trip keeps the speed, the direction, the viewpoint and the round of lead
   }
 
   expect leads.size == 4
+}
+
+// The slider's least, present and greatest values.
+fn slider(tab: BrowserTab) -> Text {
+  "{tab.attribute("Day", "min") else ""} {tab.value("Day")} {tab.attribute("Day", "max") else ""}"
+}
+
+test "the slider spans the days reached, and an arrow key moves it a day" {
+  set_time_limit(120s)
+  tab = open_page()
+  expect slider(tab) == "144 144 288"
+  wait(1500ms)
+  for (key, reached) in [("right", 146), ("up", 147), ("left", 146), ("end", 288), ("right", 288)] {
+    tab.press_in("Day", key)
+    finish_trip(tab)
+    expect clock(tab) == "Day {reached}, 00:00" and tab.is_visible("Play")
+  }
+
+  // A day that she only set out for hasn't been reached.
+  ask_for_day(tab, "2000")
+  go_to_day(tab, 500)
+  expect slider(tab) == "144 500 500"
+  tab.click("Play")
+  wait(2s)
+  expect slider(tab) == "144 502 502"
+  go_to_day(tab, 150)
+  expect slider(tab) == "144 150 502"
+  go_to_day(tab, 1500)
+  expect slider(tab) == "144 1500 1500"
+}
+
+test "the sky follows the slider before she lets go" {
+  set_time_limit(120s)
+  tab = open_page()
+  box = tab.bounding_box("Day")
+  tab.point_at("Day", 8.0, box.height / 2.0)
+  tab.pointer_down()
+  for (share, reached) in [(0.5, 216), (1.0, 288), (0.5, 216), (0.0, 144)] {
+    tab.point_at("Day", box.width * share, box.height / 2.0)
+    wait(250ms)
+    expect clock(tab) == "Day {reached}, 00:00"
+  }
+}
+
+// The three sketches of trails, a chart of the record, the places and the lap counts.
+fn everything(tab: BrowserTab) -> List<Text> {
+  click_each(tab, ["Logbook 0 of 17", "Observe"])
+  var lines =
+    [1, 2, 3].map(at => tab.attribute(css(".guide button:nth-of-type({at}) polyline"), "points"))
+  click_each(tab, ["Stand on Jig", "Watch Reel", "Surface"])
+  lines.push(tab.attribute(css(".chart polyline"), "points"))
+  for _ in 0..2 {
+    expect text_of(tab, ".range, .day") == "Reel is 72,000 km away and approaching.|Day 300, 00:00"
+    tab.click("Run backward")
+  }
+
+  seen = lines.map(points => points else panic("a line has points")) + distances(tab)
+  tab.close()
+  seen
+}
+
+test "day 300 is the same by any road" {
+  set_time_limit(300s)
+  patient = open_paused()
+  click_each(patient, ["8×", "Play"])
+  wait(19_500ms)
+  patient.click("Pause")
+  expected = everything(patient)
+
+  direct = open_paused()
+  go_to_day(direct, 300)
+  expect everything(direct) == expected
+
+  roundabout = open_paused()
+  go_to_day(roundabout, 2000)
+  go_to_day(roundabout, 300)
+  expect everything(roundabout) == expected
+
+  backward = open_paused()
+  go_to_day(backward, 310)
+  click_each(backward, ["Run backward", "8×", "Play"])
+  wait(2250ms)
+  expect day(backward) == 292
+  backward.type("Day", "300")
+  expect everything(backward) == expected
 }

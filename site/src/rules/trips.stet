@@ -4,12 +4,14 @@ import ./sky { Sky, earliest_day }
 
 // She can go this far at once, and beyond it only to a day that she has reached.
 const open_days = 2000
+const open_slider_days = 288
 
 pub type Trip = typed(Text) | day(Int)
 pub type Refusal = out_of_range
 pub type Plan = go(tick: Int) | refuse(Refusal)
 
 pub fn last_day(latest_day: Int) -> Int { max(open_days, latest_day) }
+pub fn last_slider_day(latest_day: Int) -> Int { max(open_slider_days, latest_day) }
 
 pub fn is_in_range(day: Int, latest_day: Int) -> Bool {
   earliest_day <= day <= last_day(latest_day)
