@@ -227,3 +227,29 @@ test "day 300 is the same by any road" {
   backward.type("Day", "300")
   expect everything(backward) == expected
 }
+
+fn chimes(tab: BrowserTab) -> Text? { tab.attribute("Hear each lap", "data-chimes") }
+
+test "the moons chime as the clock runs either way, and never for a trip" {
+  set_time_limit(120s)
+  tab = open_paused()
+  click_each(tab, ["Stand on Jig", "Watch Reel", "Hear each lap", "Play"])
+
+  // Each makes a lap a day.
+  wait(2s)
+  expect chimes(tab) == "4"
+  go_to_day(tab, 400)
+  tab.type("Day", "200")
+  wait(1s)
+
+  // This trip ends while the clock is running, too slowly for either moon to finish a lap.
+  click_each(tab, ["¼×", "Stand on Pavane", "Watch Waltz"])
+  ask_for_day(tab, "1500")
+  tab.click("Play")
+  expect is_traveling(tab)
+  finish_trip(tab)
+  click_each(tab, ["Stand on Jig", "Watch Reel", "1×", "Run backward", "Play"])
+  expect chimes(tab) == "4"
+  wait(2s)
+  expect chimes(tab) == "8"
+}

@@ -46,6 +46,7 @@ pub fn Camera.follow(
   viewpoint: Viewpoint,
   seconds: F64,
   is_instant: Bool = false,
+  is_paused: Bool = false,
 ) {
   share = if is_instant { 1.0 } else { 1.0 - (-easing_rate * seconds).exp() }
   turned_with = if viewpoint.mode is :turning | :surface { viewpoint.home } else { none }
@@ -60,15 +61,18 @@ pub fn Camera.follow(
   if lane is some(radius) { ease(edit @lane_radius, radius, share) }
   ease(edit @reach, reach_for(sky, viewpoint) / viewpoint.zoom, share)
 
-  turned = @turn_with(sky, turned_with, share)
-  @heading += turned
+  (moved, eased) = @turn_with(sky, turned_with, share)
+  @heading += moved + eased
+
+  // A paused moon has moved only by a trip, which mustn't set the stars streaking.
+  turned = if is_paused { eased } else { moved + eased }
   if seconds > 0.0 { ease(edit @spin, turned / seconds, share) }
 }
 
-// Returns how far to turn, to keep up with the moon and to bring it a share of the way to its pin.
-fn Camera.turn_with(edit self, sky: Sky, chosen: Moon?, share: F64) -> F64 {
+// Returns how far to turn to keep up with the moon, and to bring it a share of the way to its pin.
+fn Camera.turn_with(edit self, sky: Sky, chosen: Moon?, share: F64) -> (F64, F64) {
   before = @held.take()
-  moon = chosen else return 0.0
+  moon = chosen else return (0.0, 0.0)
   angle = sky.now(moon).angle
   @held = (moon, angle)
   moved = if before is some((last_moon, last_angle)) and last_moon == moon {
@@ -78,7 +82,7 @@ fn Camera.turn_with(edit self, sky: Sky, chosen: Moon?, share: F64) -> F64 {
   }
 
   off_pin = (angle - @heading - moved - pin_angle + pi).floor_mod(tau) - pi
-  moved + off_pin * share
+  (moved, off_pin * share)
 }
 
 fn ease(edit value: F64, goal: F64, share: F64) {

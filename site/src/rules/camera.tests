@@ -98,3 +98,12 @@ test "every view fits the chosen moons, and zooms out to fit them all" {
     }
   }
 }
+
+test "after a trip the moon is still on its pin, and the view isn't left spinning" {
+  var sky = Sky(), camera = Camera()
+  camera.follow(sky, from(:jig, :turning), 0.0, is_instant: true)
+  sky.go_to(500 * 48 + 13)
+  camera.follow(sky, from(:jig, :turning), 0.016, is_paused: true)
+  expect camera.place(sky.now(:jig), camera.frames(sky)[0]).x.abs() < 0.0001
+  expect camera.spin.abs() < 0.0001
+}

@@ -12,8 +12,12 @@ var audio: AudioContext? = none
 var is_listening = false
 
 pub view Listen(home: Moon, partner: Moon) {
+  // A test can't hear, so it reads this.
+  var count = 0
+
+  // Every trip ends paused, so the laps that it skips aren't rung.
   task ring_each_lap {
-    run while @is_listening
+    run while @is_listening and motion.is_playing
     restart on home, partner
 
     var rung = Map.of([home, partner], moon => (moon, chimes.laps_made(motion.sky, moon)))
@@ -21,13 +25,17 @@ pub view Listen(home: Moon, partner: Moon) {
       _ = await Window.next_frame()
       for moon in [home, partner] {
         laps = chimes.laps_made(motion.sky, moon)
-        if rung.get(moon) != laps { ring(chimes.pitch(motion.sky, moon)) }
+        if rung.get(moon) != laps {
+          ring(chimes.pitch(motion.sky, moon))
+          @count += 1
+        }
+
         rung[moon] = laps
       }
     }
   }
 
-  <button class="ghost small" aria-pressed={@is_listening} on.click={toggle()}>
+  <button class="ghost small" aria-pressed={@is_listening} data-chimes={@count} on.click={toggle()}>
     <Icon name={if @is_listening { icons.volume_2 } else { icons.volume_x }}/>
     "Hear each lap"
   </button>
