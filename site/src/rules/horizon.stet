@@ -1,10 +1,11 @@
 // What's overhead for someone on a moon's equator. Each moon keeps one face to the planet, and all
 // the orbits lie in one plane, so everything is seen along one arch from horizon to horizon.
 import math { pi, tau }
-import ./moons { Moon, kilometers_per_unit }
+import ./moons { Moon }
 import ./orrery { Fix }
 import ./sky { Sky }
 import ./vector { Vector }
+import ./words
 
 // The near side faces the planet.
 pub type Face = near | far
@@ -34,8 +35,7 @@ pub fn sight_moon(sky: Sky, home: Moon, face: Face, moon: Moon, age: Int = 0) ->
 pub fn report(sky: Sky, home: Moon, face: Face, partner: Moon) -> Text {
   now = sight_moon(sky, home, face, partner)
   before = sight_moon(sky, home, face, partner, age: 2)
-  thousands = (now.distance * kilometers_per_unit / 1000.0).round().to_int_clamped()
   trend = if now.distance < before.distance { "approaching" } else { "retreating" }
   place = if now.is_up() { "away" } else { "away, below the horizon," }
-  "{partner.title} is {(thousands * 1000).with_commas()} km {place} and {trend}."
+  "{partner.title} is {words.distance(now.distance)} {place} and {trend}."
 }

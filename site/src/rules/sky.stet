@@ -3,9 +3,13 @@ import ./almanac { Almanac, ticks_per_reading }
 import ./moons { Moon }
 import ./orrery { Fix, run_to, ticks_per_day }
 import ./record { Record, days_kept, readings_per_day }
+import ./vector { Vector }
 
 pub const trail_ticks = 48 * ticks_per_day
 pub const record_ticks = days_kept * ticks_per_day
+
+// It takes this much of the future to tell whether the present is a close pass.
+pub const foresight_ticks = 2 * ticks_per_day
 
 // This is when the record is first full.
 pub const earliest_day = days_kept
@@ -30,7 +34,7 @@ pub fn Sky.new() -> Sky {
   claim result.ticks == earliest_tick and is_true_record(result.record, result.ticks)
 
   var history = Almanac()
-  history.open(0, earliest_tick + 1)
+  history.open(0, earliest_tick + foresight_ticks)
   Sky { record: record_at(history, earliest_tick), almanac: history }
 }
 
@@ -39,7 +43,7 @@ pub fn Sky.go_to(edit self, tick: Int) {
   claim @ticks == tick and @is_settled()
   claim @latest_day == max(old @latest_day, tick / ticks_per_day)
 
-  @almanac.open(tick - record_ticks, tick + 1)
+  @almanac.open(tick - record_ticks, tick + foresight_ticks)
   if tick / ticks_per_reading != @ticks / ticks_per_reading { @record = record_at(@almanac, tick) }
   @ticks = tick
   @part_tick = 0.0
@@ -51,6 +55,13 @@ pub fn Sky.prepare(edit self, tick: Int) -> Bool {
   claim identical(self, Sky { ..old self, almanac: @almanac })
 
   @almanac.write_toward(tick)
+}
+
+// Lets `place` see this much further than usual, until the sky next moves.
+pub fn Sky.look_ahead(edit self, ticks: Int) {
+  claim identical(self, Sky { ..old self, almanac: @almanac })
+
+  @almanac.open(@ticks - record_ticks, @ticks + ticks + foresight_ticks)
 }
 
 pub fn Sky.settle(edit self) { @part_tick = 0.0 }
@@ -85,6 +96,13 @@ fn record_at(history: Almanac, tick: Int) -> Record {
 }
 
 pub fn Sky.day(self) -> Int { @ticks / ticks_per_day }
+
+// Where a moon truly is, at any tick from the record's first until two days from now.
+pub fn Sky.place(self, moon: Moon, tick: Int) -> Vector {
+  claim identical(result, run_to(tick).fix(moon).position())
+
+  @almanac.fix(moon, tick).position()
+}
 
 // Whether it's on the half hour itself, and not on its way to the next.
 pub fn Sky.is_settled(self) -> Bool { @part_tick == 0.0 }

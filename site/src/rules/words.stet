@@ -1,5 +1,6 @@
-// How times, relationships and doubts about them are put to the visitor.
+// How times, distances, relationships and doubts about them are put to the visitor.
 import ./bond { Bond, Side }
+import ./moons { kilometers_per_unit }
 import ./orrery { ticks_per_day }
 import ./ratio { most_laps }
 import ./sky { earliest_day }
@@ -14,6 +15,12 @@ pub fn moment(tick: Int) -> Text {
 }
 
 expect moment(155 * 48 + 17) == "155, 08:30" and moment(2000 * 48 - 1) == "1,999, 23:30"
+
+// A length in the sky, to the nearest 1,000 km.
+pub fn distance(length: F64) -> Text {
+  thousands = (length * kilometers_per_unit / 1000.0).round().to_int_clamped()
+  "{(thousands * 1000).with_commas()} km"
+}
 
 pub fn range_of_days(latest_day: Int) -> Text {
   "Enter a whole number from {earliest_day} to {trips.last_day(latest_day).with_commas()}."
