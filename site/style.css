@@ -73,14 +73,15 @@ h1 { margin: 0; font-size: 1.7rem; font-weight: 400; color: var(--gold) }
 
 .traveling { position: absolute; inset: auto 0 calc(100% + 3.5rem); margin: 0; text-align: center; pointer-events: none }
 
-/* It waits a moment, so that it doesn't flicker on a short trip. */
-.traveling span {
+:is(.traveling, .at-pass) span {
   padding: .4rem .8rem;
   border: 1px solid var(--gold);
   border-radius: 1rem;
   background: var(--panel);
-  animation: appear .1s .15s backwards;
 }
+
+/* It waits a moment, so that it doesn't flicker on a short trip. */
+.traveling span { animation: appear .1s .15s backwards }
 
 @keyframes appear {
   from { opacity: 0 }
@@ -137,8 +138,8 @@ h1 { margin: 0; font-size: 1.7rem; font-weight: 400; color: var(--gold) }
 /* Naming a relationship, and the evidence for it. */
 
 .step p { margin: 0; line-height: 1.4 }
-.laps { color: var(--faint) }
-.laps b { color: var(--foreground); font-variant-numeric: tabular-nums }
+.laps, .nearest { color: var(--faint) }
+:is(.laps, .nearest) b { color: var(--foreground); font-variant-numeric: tabular-nums }
 
 .segmented { background: #1a1f38 }
 .segmented > [aria-pressed="true"] { background: #39416b; color: white }
@@ -168,7 +169,7 @@ h1 { margin: 0; font-size: 1.7rem; font-weight: 400; color: var(--gold) }
 
 .verdict { display: flex; align-items: start; gap: .8rem }
 .verdict button { flex: none }
-.objection { color: #ffb4a2; font-size: .8rem }
+.objection, .travel p, .no-pass { color: #ffb4a2; font-size: .8rem }
 
 .outcome { outline: none }
 .aside { color: var(--faint) }
@@ -192,6 +193,16 @@ h1 { margin: 0; font-size: 1.7rem; font-weight: 400; color: var(--gold) }
 @keyframes gleam {
   from { background: #f0cf8e70; box-shadow: 0 0 2rem #f0cf8e70 }
 }
+
+/* Close passes. A refusal goes above the buttons, so that it's in sight whenever they are. */
+
+.passes { display: grid; grid-template-columns: auto auto; gap: .15rem .4rem; padding-top: .6rem; border-top: 1px solid var(--line) }
+.passes :is(h2, p) { grid-column: 1 / -1; margin: 0 }
+.passes h2 { font-size: 1.25rem; font-weight: 400 }
+.passes button { padding-inline: .4rem }
+.no-pass { min-height: 2lh; line-height: 1.2 }
+
+.at-pass { position: absolute; inset: 1.4rem 1rem auto auto; margin: 0; pointer-events: none }
 
 /* The logbook. */
 
@@ -253,6 +264,8 @@ h1 { margin: 0; font-size: 1.7rem; font-weight: 400; color: var(--gold) }
   .backward { padding-inline: .45rem }
   .backward span { display: none }
   .option { inset: auto auto .5rem .8rem; font-size: .8rem }
+  .at-pass { inset: .7rem .5rem auto auto; font-size: .8rem }
+  .at-pass span { padding: .2rem .5rem }
   .range { bottom: 2.5rem; font-size: 1rem }
   .leaf { padding-inline: .8rem }
 }

@@ -1,11 +1,19 @@
 // The controls for the clock. They're kept out of views/, so that package.stet can deny them any
 // sight of the viewpoint.
+import browser
 import icons { Icon }
+import json
 import ./rules/orrery { ticks_per_day }
 import ./rules/sky { earliest_day }
-import ./rules/trips
+import ./rules/trips { Trip }
 import ./rules/words
 import ./state/motion { Speed }
+
+// The trip that was on the TripButton that she pressed.
+fn trip_of(submission: EventHandle) -> Trip? {
+  button = try browser.event_of(submission)?.as<SubmitEvent>()?.submitter
+  json.try_decode<Trip>(try button.get_attribute("value"))
+}
 
 pub view TimeControls() {
   var typed = ""
@@ -40,7 +48,7 @@ pub view TimeControls() {
     </div>
   </div>
   <div class="travel">
-    <p id="range-of-days" class="objection" role="status">
+    <p id="range-of-days" role="status">
       if motion.refusal == :out_of_range { {words.range_of_days(motion.latest_day)} }
     </p>
     <input
@@ -63,6 +71,11 @@ pub view TimeControls() {
       <button>"Go"</button>
     </form>
   </div>
+  <form
+    id="trips"
+    hidden
+    on.submit={motion.travel(trip_of(event.handle) else panic("that button has no trip"))}
+  ></form>
   <p class="traveling" role="status">
     if motion.destination is some(tick) { <span>"Traveling to day {words.moment(tick)}…"</span> }
   </p>

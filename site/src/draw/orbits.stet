@@ -14,6 +14,7 @@ import ./stars
 // A trail is drawn in this many pieces, each fainter than the last.
 const fade_steps = 16
 const shortest_stroke_pixels = 3.0
+const pass_mark_pixels = 19.0
 
 // `scale` is in pixels for each unit of length.
 data Scene {
@@ -31,6 +32,7 @@ pub fn draw(
   sky: Sky,
   camera: Camera,
   viewpoint: Viewpoint,
+  is_at_pass: Bool,
 ) -> List<Target> {
   scale = 0.47 * min(size.x, size.y) / camera.reach
   scene = Scene { sky, camera, viewpoint, frames: camera.frames(sky), middle: size / 2.0, scale }
@@ -50,6 +52,10 @@ pub fn draw(
     trail: scene.draw_trail(pen, moon),
   })
 
+  if is_at_pass and viewpoint.pair() is some((home, partner)) {
+    mark_pass(pen, scene.place(home, 0), scene.place(partner, 0))
+  }
+
   for target in targets { scene.draw_moon(pen, target.moon, target.at, target.radius) }
 
   targets
@@ -68,6 +74,18 @@ fn draw_spoke(pen: Pen, center: Vector, home: Vector) {
   pen.set_line_dash([])
   label(pen, "behind", home + Vector { x: -48.0, y: 14.0 }, "#8b93bd")
   label(pen, "ahead →", home + Vector { x: 54.0, y: 14.0 }, "#8b93bd")
+}
+
+// A gold loop round both moons.
+fn mark_pass(pen: Pen, home: Vector, partner: Vector) {
+  side = (partner - home).angle() + tau / 4.0
+  pen.begin_path()
+  pen.arc(home.x, home.y, pass_mark_pixels, side, side + tau / 2.0)
+  pen.arc(partner.x, partner.y, pass_mark_pixels, side - tau / 2.0, side)
+  pen.close_path()
+  pen.fill_style = "#f0cf8e30"
+  pen.fill()
+  outline(pen, "#f0cf8e", 1.5)
 }
 
 // Follows a moon back in time until its trail is `length` pixels long. Also returns how many

@@ -2,8 +2,9 @@
 import ./bond { Bond, Side }
 import ./moons { kilometers_per_unit }
 import ./orrery { ticks_per_day }
+import ./passes { Way, search_days, search_ticks }
 import ./ratio { most_laps }
-import ./sky { earliest_day }
+import ./sky { earliest_day, earliest_tick }
 import ./survey { Relationship }
 import ./trips
 import ./verdict { Doubt }
@@ -24,6 +25,16 @@ pub fn distance(length: F64) -> Text {
 
 pub fn range_of_days(latest_day: Int) -> Text {
   "Enter a whole number from {earliest_day} to {trips.last_day(latest_day).with_commas()}."
+}
+
+// It names the time, since a running clock leaves that behind.
+pub fn no_pass(way: Way, from: Int) -> Text {
+  match way {
+    :next => "There's no close pass within {search_days} days after day {moment(from)}."
+    :previous if from - search_ticks <= earliest_tick =>
+      "There's no close pass before day {moment(from)}, back to the earliest moment."
+    :previous => "There's no close pass within {search_days} days before day {moment(from)}."
+  }
 }
 
 pub fn name(bond: Bond) -> Text {

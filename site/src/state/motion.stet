@@ -68,7 +68,7 @@ pub fn travel(trip: Trip) {
   }
   claim @sky.ticks == old @sky.ticks
 
-  match trips.plan(@sky, trip) {
+  match trips.plan(edit @sky, trip) {
     :refuse(reason) => @refusal = reason
     :go(tick) => {
       pause()

@@ -5,6 +5,7 @@ import ../rules/sketch
 import ../rules/viewpoint { Viewpoint }
 import ../state/motion
 import ../state/observer
+import ./close_passes { PassNotice }
 
 pub fn describe(looking: Viewpoint) -> Text {
   home = looking.home
@@ -42,6 +43,7 @@ pub view Caption() {
 pub view ViewOptions() {
   live has_shared_lane = camera.shared_lane(motion.sky, observer.looking) is not none
 
+  <PassNotice/>
   if observer.looking.mode == :surface { <SurfaceOptions/> }
   if @has_shared_lane {
     <label class="option">

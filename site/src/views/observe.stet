@@ -2,6 +2,7 @@
 import ../rules/moons { Moon }
 import ../state/discoveries
 import ../state/observer
+import ./close_passes { ClosePasses }
 import ./evidence { LapCount }
 import ./guide { FieldGuide, Leads }
 import ./listen { Listen }
@@ -30,6 +31,7 @@ pub view Observe() {
       <LapCount home={home} partner={partner}/>
       <Naming key="{home.name} {partner.name}" home={home} partner={partner}/>
     </section>
+    <ClosePasses home={home} partner={partner}/>
   } else {
     <FieldGuide/>
   }

@@ -12,6 +12,7 @@ import ../rules/viewpoint { most_zoom }
 import ../state/motion
 import ../state/observer
 import ./caption
+import ./close_passes
 import ./desk
 
 // What the latest frame drew.
@@ -71,7 +72,7 @@ fn animate(canvas: HTMLCanvasElement) {
     @targets = if observer.looking.mode == :surface {
       surface.draw(pen, size, motion.sky, observer.looking, camera.spin)
     } else {
-      orbits.draw(pen, size, motion.sky, camera, observer.looking)
+      orbits.draw(pen, size, motion.sky, camera, observer.looking, close_passes.at_hand is not none)
     }
   }
 }

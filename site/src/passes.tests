@@ -1,0 +1,129 @@
+import test_tabs { BrowserTab, wait }
+import ./helpers {
+  ask_for_day, click_each, clock, color_from_middle, day, finish_trip, go_to_day, is_traveling,
+  open_paused, text_of,
+}
+
+with test_tabs
+
+// The clock, and what's said of a close pass.
+fn now(tab: BrowserTab) -> Text { "{clock(tab)}|{text_of(tab, ".at-pass")}" }
+
+fn jump(tab: BrowserTab, way: Str) -> Text {
+  tab.click("{way} close pass")
+  now(tab)
+}
+
+test "Jig and Reel's passes are the same from either moon, and lead past day 2,000" {
+  set_time_limit(120s)
+  tab = open_paused()
+  click_each(tab, ["Stand on Jig", "Watch Reel"])
+  expect jump(tab, "Previous") == "Day 144, 00:00|"
+  expect text_of(tab, ".no-pass")
+    == "There's no close pass before day 144, 00:00, back to the earliest moment."
+  for (mode, time) in [
+    ("Above", "155, 08:30"), ("Surface", "176, 06:00"), ("Pinned", "196, 17:30"),
+  ] {
+    tab.click(mode)
+    expect jump(tab, "Next") == "Day {time}|Close pass: 62,000 km"
+    expect text_of(tab, ".no-pass") == ""
+  }
+
+  tab.click("Stand on Reel")
+  expect now(tab) == "Day 196, 17:30|Close pass: 62,000 km"
+  expect jump(tab, "Previous") == "Day 176, 06:00|Close pass: 62,000 km"
+  go_to_day(tab, 2000)
+  expect jump(tab, "Previous") == "Day 1,999, 17:30|Close pass: 62,000 km"
+  expect jump(tab, "Next") == "Day 2,020, 08:00|Close pass: 62,000 km"
+  go_to_day(tab, 2020)
+  go_to_day(tab, 2021)
+  expect now(tab) == "Day 2,020, 00:00|"
+  expect text_of(tab, ".travel p") == "Enter a whole number from 144 to 2,020."
+}
+
+test "Polka keeps away from Bolero, and not from Galop" {
+  set_time_limit(120s)
+  tab = open_paused()
+  click_each(tab, ["Stand on Bolero", "Watch Polka"])
+  expect text_of(tab, ".nearest") == "The nearest in the last 144 days was 162,000 km."
+  expect jump(tab, "Next") == "Day 144, 10:00|Close pass: 163,000 km"
+  expect jump(tab, "Next") == "Day 150, 00:30|Close pass: 163,000 km"
+  tab.click("Stand on Galop")
+  expect now(tab) == "Day 150, 00:30|" and text_of(tab, ".nearest b") == "8,000 km"
+  expect jump(tab, "Next") == "Day 151, 15:30|Close pass: 141,000 km"
+  expect jump(tab, "Next") == "Day 156, 13:00|Close pass: 35,000 km"
+  go_to_day(tab, 300)
+  expect text_of(tab, ".nearest b") == "23,000 km"
+  go_to_day(tab, 930)
+  expect jump(tab, "Next") == "Day 932, 22:00|Close pass: 7,000 km"
+  tab.click("Surface")
+  expect text_of(tab, ".nearest b") == "7,000 km"
+  expect text_of(tab, ".range").starts_with("Polka is 7,000 km away")
+}
+
+test "if there's no pass, a paused clock stays, a running one runs on, and a trip goes on" {
+  set_time_limit(120s)
+  tab = open_paused()
+  click_each(tab, ["Stand on Galop", "Watch Conga"])
+  expect jump(tab, "Next") == "Day 144, 00:00|" and tab.is_visible("Play")
+  expect text_of(tab, ".no-pass") == "There's no close pass within 60 days after day 144, 00:00."
+  tab.click("Watch Polka")
+  expect text_of(tab, ".no-pass") == ""
+  click_each(tab, ["Watch Conga", "Play", "Next close pass"])
+  wait(1500ms)
+  expect day(tab) == 145 and tab.is_visible("Pause")
+
+  go_to_day(tab, 300)
+  expect jump(tab, "Previous") == "Day 300, 00:00|"
+  expect text_of(tab, ".no-pass") == "There's no close pass within 60 days before day 300, 00:00."
+  ask_for_day(tab, "2000")
+  tab.click("Next close pass")
+  expect is_traveling(tab)
+  finish_trip(tab)
+  expect day(tab) == 2000 and text_of(tab, ".no-pass") != ""
+
+  go_to_day(tab, 600)
+  expect jump(tab, "Next") == "Day 637, 21:30|Close pass: 527,000 km"
+}
+
+test "a jump goes by the pair and the time that showed at the press, and replaces a trip" {
+  set_time_limit(120s)
+  tab = open_paused()
+  go_to_day(tab, 200)
+  click_each(tab, ["Stand on Jig", "Watch Reel"])
+  if each(false, true) { ask_for_day(tab, "2000") }
+  click_each(tab, ["Next close pass", "Watch Polka"])
+  expect clock(tab) == "Day 217, 16:30" and not is_traveling(tab)
+}
+
+test "a pass that the clock runs onto is announced only once it rests there" {
+  set_time_limit(120s)
+  tab = open_paused()
+  go_to_day(tab, 176)
+  click_each(tab, ["Stand on Jig", "Watch Reel", "Play"])
+  wait(250ms)
+  expect now(tab) == "Day 176, 06:00|"
+  tab.click("Pause")
+  expect now(tab) == "Day 176, 06:00|Close pass: 62,000 km"
+  click_each(tab, ["Run backward", "Play"])
+  expect jump(tab, "Next") == "Day 196, 17:30|Close pass: 62,000 km" and tab.is_visible("Play")
+}
+
+// Whether there's a gold line just under Bolero, which is this far below the middle.
+fn is_marked(tab: BrowserTab, bolero: Int) -> Bool {
+  any down in 16..=22 { color_from_middle(tab, 0, bolero + down)[1..3] > "b0" }
+}
+
+test "each view from overhead marks a pass on the sky, and nothing else" {
+  set_time_limit(120s)
+  tab = open_paused()
+  click_each(tab, ["Stand on Bolero", "Watch Polka", "Next close pass"])
+  for (mode, bolero) in [("Turning", 288), ("Above", 137), ("Pinned", 0)] {
+    tab.click(mode)
+    wait(2s)
+    expect is_marked(tab, bolero)
+  }
+
+  go_to_day(tab, 145)
+  expect not is_marked(tab, 0)
+}
