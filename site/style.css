@@ -209,7 +209,8 @@ h1 { margin: 0; font-size: 1.7rem; font-weight: 400; color: var(--gold) }
 .desk [role="tablist"] { flex: none; padding: .35rem 1.1rem 0 }
 .tally { margin-left: .3rem; color: var(--gold); font-variant-numeric: tabular-nums }
 .leaf > p, .credit p { margin: 0 }
-.entries { display: grid; gap: .4rem; margin: 0; padding: 0; list-style: none }
+.entries { display: grid; gap: .8rem; margin: 0; padding: 0; list-style: none }
+.entries li { display: grid; justify-items: end; gap: .2rem }
 
 .plate {
   display: grid;

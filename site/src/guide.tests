@@ -38,7 +38,7 @@ test "the focus stays in the page when a button goes as it's pressed" {
     "Stand on Polka",
     "Change places",
     css("[role=tab]", showing: "Logbook"),
-    css(".entries button"),
+    css(".entries .plate"),
     css("[role=tab]", showing: "Logbook"),
     "Start a new logbook",
     "Erase",

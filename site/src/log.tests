@@ -1,6 +1,9 @@
 import json
 import test_tabs { BrowserTab, css, wait }
-import ./helpers { click_each, day, log_rhythm, open_page, text_of }
+import ./helpers {
+  chosen, click_each, clock, day, finish_trip, go_to_day, log_rhythm, open_page, open_paused,
+  text_of,
+}
 
 with test_tabs
 
@@ -109,11 +112,12 @@ test "however one entry is damaged, another never vanishes without a word" {
   }
 }
 
-fn saved_horseshoe(home: Str, partner: Str) -> Text {
+fn saved_horseshoe(home: Str, partner: Str, logged_on: Int = 150) -> Text {
   json.fill(
-    `{"entries":[{"relationship":{"home":?,"partner":?,"bond":"horseshoe"},"day":150}]}`,
+    `{"entries":[{"relationship":{"home":?,"partner":?,"bond":"horseshoe"},"day":?}]}`,
     home,
     partner,
+    logged_on,
   )
 }
 
@@ -150,4 +154,50 @@ test "a saved name that the angles don't bear out isn't credited, and doesn't us
   tab.reload()
   expect entries(tab) == "Polka makes 3 laps to Bolero's 2."
   expect tab.stored(:local, "logbook.replaced") == wrong
+}
+
+test "entries are dated by the time shown, stay in the order of logging, and offer their days" {
+  set_time_limit(120s)
+  tab = open_paused()
+  go_to_day(tab, 500)
+  click_each(tab, ["Stand on Jig", "Watch Reel", "Horseshoe", "Log it"])
+  go_to_day(tab, 150)
+  log_rhythm(tab, "Polka", 3, "Bolero", 2)
+  expect text_of(tab, ".tally") == "2 of 17" and entries(tab).starts_with("Polka makes")
+  expect text_of(tab, ".entries small") == "Day 150 · See it again|Day 500 · See it again"
+  tab.click(css(".entries button", showing: "Horseshoe"))
+  expect chosen(tab) == "Jig|Reel" and clock(tab) == "Day 150, 00:00"
+
+  tab.reload()
+  expect day(tab) == 144
+  click_each(tab, [css(".tally"), "Go to day 500"])
+  finish_trip(tab)
+  expect chosen(tab) == "Jig|Reel" and clock(tab) == "Day 500, 00:00" and tab.is_visible("Play")
+
+  tab.click(css(".tally"))
+  tab.press_in("Go to day 150", "enter")
+  expect chosen(tab) == "Bolero|Polka" and clock(tab) == "Day 150, 00:00"
+  expect tab.count(css("main :focus")) == 1
+}
+
+test "an entry whose day is out of range is kept, and offers no trip until that day is reached" {
+  set_time_limit(120s)
+  tab = open_paused()
+  for (logged_on, offer) in [
+    (9000, ""),
+    (143, ""),
+    (Int.max_value(), ""),
+    (144, "Go to day 144"),
+    (2000, "Go to day 2,000"),
+    (2001, ""),
+  ] {
+    tab.store(:local, "logbook", saved_horseshoe("jig", "reel", logged_on: logged_on))
+    expect entries(tab) == "Reel trades lanes with Jig each time that they meet."
+    expect text_of(tab, ".entries [form]") == offer
+  }
+
+  go_to_day(tab, 2000)
+  tab.click("Play")
+  wait(1500ms)
+  expect text_of(tab, ".entries [form]") == "Go to day 2,001"
 }

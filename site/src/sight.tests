@@ -74,9 +74,10 @@ test "the panel stays put for the grids of moons, and for a lead whose form alre
 }
 
 test "an entry in the logbook brings its name into sight" {
+  set_time_limit(120s)
   tab = open_at(390, 844)
   click_each(tab, ["Stand on Jig", "Watch Reel", "Horseshoe", "Log it", css(".tally")])
-  tab.click(css(".entries button"))
+  tab.click(css(each(".entries .plate", ".entries [form]")))
   expect can_name(tab, last: ".credit h3")
 }
 

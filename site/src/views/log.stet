@@ -2,9 +2,12 @@
 import widgets/dialog
 import ../rules/logbook { Entry }
 import ../rules/survey { Relationship }
+import ../rules/trips
 import ../rules/words
 import ../state/discoveries
+import ../state/motion
 import ./figure { Figure }
+import ./trip_button { TripButton }
 
 pub view LogPages(on.visit: Relationship) {
   if discoveries.book.entries.is_empty() {
@@ -24,6 +27,14 @@ pub view LogPages(on.visit: Relationship) {
 }
 
 view EntryCard(entry: Entry, on.visit) {
+  // Showing the pair closes the logbook, and a button that has gone can't submit its trip.
+  action visit_after_submitting() {
+    skip if running
+
+    _ = await Window.next_frame()
+    await on.visit()
+  }
+
   <button class="plain plate" on.click={on.visit()}>
     <Figure a={entry.relationship.home} b={entry.relationship.partner}/>
     <span>
@@ -32,6 +43,11 @@ view EntryCard(entry: Entry, on.visit) {
       <small>"Day {entry.day.with_commas()} · See it again"</small>
     </span>
   </button>
+  if trips.is_in_range(entry.day, motion.latest_day) {
+    <TripButton trip={:day(entry.day)} class="small" on.click={visit_after_submitting()}>
+      "Go to day {entry.day.with_commas()}"
+    </TripButton>
+  }
 }
 
 action ask_to_erase() {
