@@ -68,7 +68,7 @@ h1 { margin: 0; font-size: 1.7rem; font-weight: 400; color: var(--gold) }
 .travel p { width: 100%; margin: 0; text-align: end }
 .travel [type="range"] { flex: 1; width: 0; height: 2rem }
 .travel form { display: flex; align-items: center; gap: .4rem }
-.travel label { color: var(--faint); font-weight: 400; white-space: nowrap }
+.travel label { display: block; color: var(--faint); font-weight: 400; white-space: nowrap }
 #day { width: 4rem }
 
 .traveling { position: absolute; inset: auto 0 calc(100% + 3.5rem); margin: 0; text-align: center; pointer-events: none }
@@ -260,11 +260,14 @@ h1 { margin: 0; font-size: 1.7rem; font-weight: 400; color: var(--gold) }
   .caption { margin: 0; font-size: .8rem }
   .stage > header { inset: .5rem auto auto .8rem }
   .stage > footer { justify-content: center; gap: .35rem 1rem; padding: .4rem }
-  .time { gap: .3rem }
+  .time { flex-wrap: wrap; justify-content: center; gap: .3rem }
+  .time .segmented > button { padding-inline: .6rem }
+  .day, .travel label { font-size: .875rem }
   .travel { gap: 0 .6rem; padding-inline: .4rem }
-  .backward { padding-inline: .45rem }
+  .backward { padding-inline: .6rem }
   .backward span { display: none }
   .option { inset: auto auto .5rem .8rem; font-size: .8rem }
+  .option.lane { max-width: 7rem }
   .at-pass { inset: .7rem .5rem auto auto; font-size: .8rem }
   .at-pass span { padding: .2rem .5rem }
   .range { bottom: 2.5rem; font-size: 1rem }
@@ -277,9 +280,15 @@ h1 { margin: 0; font-size: 1.7rem; font-weight: 400; color: var(--gold) }
   .stage > header { position: static; max-width: none; min-height: 4.4rem; padding: .4rem .8rem 0 }
   .desk { flex: 1; width: auto; min-height: 0; border-left: 0; border-top: 1px solid var(--line) }
   .desk [role="tablist"] { padding: 0 .8rem }
+
+  /* "behind" and "ahead" are always below the planet, so these go above it. */
+  .option.lane { inset: .7rem auto auto .8rem; max-width: none }
+  .window .zoomable-buttons { inset: .3rem .5rem auto auto }
+  .at-pass { position: fixed; top: .5rem }
 }
 
 @media (max-width: 24rem) {
-  .day { font-size: .8rem }
-  .time .segmented > button { padding-inline: .4rem }
+  .day { font-size: .75rem }
+  .at-pass { right: .2rem; font-size: .7rem }
+  .backward, .time .segmented > button { padding-inline: .3rem }
 }

@@ -1,6 +1,6 @@
 // What's in sight once the visitor has picked a pair.
-import test_tabs { BrowserTab, css, wait }
-import ./helpers { chosen, click_each, click_sky, open_page }
+import test_tabs { BoundingBox, BrowserTab, css, open_blank_tab, wait }
+import ./helpers { chosen, click_each, click_sky, color_from_middle, go_to_day, open_page }
 
 with test_tabs
 
@@ -109,4 +109,38 @@ test "a tap that picks no pair leaves the logbook open" {
 
   tab.click("Observe")
   expect chosen(tab) == "Pavane"
+}
+
+// The box round "behind" and "ahead", which flank Bolero, with 12 pixels to spare.
+fn room_for_labels(tab: BrowserTab) -> BoundingBox {
+  sky = tab.bounding_box(css("#sky"))
+  down = 0.47 * min(sky.width, sky.height) / 1.22
+  expect color_from_middle(tab, 0, down.to_int_clamped()) == "#ff9f5a"
+  (x, y) = (sky.x + sky.width / 2.0, sky.y + sky.height / 2.0 + down)
+  BoundingBox { x: x - 82.0, y: y - 10.0, width: 174.0, height: 40.0 }
+}
+
+test "a phone has room for the clock, the form and the labels, even on day 2,000" {
+  set_time_limit(120s)
+  tab = open_blank_tab()
+  if each(false, true) { tab.add_touch_screen() }
+  tab.set_frame_rate(4)
+  tab.resize(390, 844)
+  tab.visit("/")
+  click_each(tab, ["Pause", "Stand on Bolero", "Give me a lead"])
+  wait(2s)
+  for wanted in [144, 2000, 2001] {
+    go_to_day(tab, wanted)
+    expect chosen(tab) == "Bolero|Polka" and can_name(tab) and is_within(tab, css(".day"), "main")
+    expect not tab.overflows_horizontally(css("html, .leaf, .passes button, .stage > footer"))
+    labels = room_for_labels(tab)
+    for control in tab.bounding_boxes(css(".stage :is(button, input, label, .day)")) {
+      expect not control.overlaps(labels) and 0.0 <= control.x <= 390.0 - control.width
+    }
+  }
+
+  tab.click("Next close pass")
+  notice = tab.bounding_box(css(".at-pass span"))
+  expect is_within(tab, css(".at-pass span"), "main") and is_within(tab, css("#sky"), "main")
+  expect not tab.bounding_boxes(css(".window :is(button, label)")).any(box => box.overlaps(notice))
 }

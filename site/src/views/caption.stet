@@ -46,7 +46,7 @@ pub view ViewOptions() {
   <PassNotice/>
   if observer.looking.mode == :surface { <SurfaceOptions/> }
   if @has_shared_lane {
-    <label class="option">
+    <label class="option lane">
       <input
         type="checkbox"
         role="switch"
