@@ -13,7 +13,13 @@ import ./views/stage { Stage }
 // Changing the viewpoint never changes the motion. Only the clock and a trip move the sky, and only
 // the time controls change the clock or call for a trip. package.stet rules out other ways in, and
 // keeps the viewpoint from them all.
-claim never uses gravity.step except [sky.Sky.new, sky.Sky.go_to, sky.Sky.prepare, sky.Sky.look_ahead]
+claim never uses gravity.step except [
+  sky.Sky.new,
+  sky.Sky.go_to,
+  sky.Sky.prepare,
+  sky.Sky.look_ahead,
+]
+
 claim never uses sky.Sky.run except [motion.run]
 claim never uses sky.Sky.go_to except [motion.run, motion.journey]
 claim never uses motion.set_speed except [TimeControls]

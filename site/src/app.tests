@@ -1,5 +1,7 @@
 import test_tabs { BrowserTab, becomes_true, css, open_blank_tab, wait }
-import ./helpers { chosen, click_each, click_sky, color_from_middle, day, distances, open_page, text_of }
+import ./helpers {
+  chosen, click_each, click_sky, color_from_middle, day, distances, open_page, text_of,
+}
 import ./rules/vector { Vector }
 
 with test_tabs

@@ -1,7 +1,7 @@
 // The system's history, which is worked out a chapter at a time, and only ever forward. Gravity
 // could be run in reverse, but its roundings wouldn't undo themselves.
 import ./moons { Moon }
-import ./orrery { Fix, Orrery, run_to, ticks_per_day }
+import ./orrery { Fix, Orrery, run_to, ticks_per_day, true_fix }
 import ./record { readings_per_day }
 
 pub const ticks_per_reading = ticks_per_day / readings_per_day
@@ -24,8 +24,8 @@ type Chapter { first: Int, tracks: List<Track>, readings: List<List<Int>>, end: 
   claim identical(@end, run_to(@first + chapter_ticks))
 
 spec fn is_true_track(track: Track, moon: Moon, first: Int) -> Bool {
-  (every at, angle in track.angles { identical(angle, run_to(first + at).fix(moon).angle) })
-    and (every at, radius in track.radii { identical(radius, run_to(first + at).fix(moon).radius) })
+  (every at, angle in track.angles { identical(angle, true_fix(moon, first + at).angle) })
+    and (every at, radius in track.radii { identical(radius, true_fix(moon, first + at).radius) })
 }
 
 pub spec fn is_true_reading(angles: [Int], tick: Int) -> Bool {
@@ -118,7 +118,7 @@ fn Almanac.chapter_at(self, tick: Int) -> read Chapter {
 
 pub fn Almanac.fix(self, moon: Moon, tick: Int) -> Fix {
   require tick >= 0
-  claim identical(result, run_to(tick).fix(moon))
+  claim identical(result, true_fix(moon, tick))
 
   track = @chapter_at(tick).tracks[Int(moon)]
   Fix { angle: track.angles[tick % chapter_ticks], radius: track.radii[tick % chapter_ticks] }

@@ -33,10 +33,19 @@ pub fn Orrery.next(take self) -> Orrery {
   self
 }
 
-// The system as a clock finds it that has simply run from the launch.
+// The system as a clock finds it that has simply run from the launch. The empty one stands for a
+// run that panicked.
 pub spec fn run_to(tick: Int) -> Orrery {
-  if tick <= 0 { Orrery() } else { run_to(tick - 1).next() }
+  if tick <= 0 and Orrery() returns launched { return launched }
+  if tick > 0 and run_to(tick - 1).next() returns stepped { return stepped }
+  Orrery { bodies: [], fixes: [] }
 }
+
+pub spec fn true_fix(moon: Moon, tick: Int) -> Fix {
+  run_to(tick).fixes.get(Int(moon)) else Fix { angle: 0.0, radius: 0.0 }
+}
+
+pub spec fn true_place(moon: Moon, tick: Int) -> Vector { true_fix(moon, tick).position() }
 
 // Of all the angles that point at this position, it takes the nearest to `angle`.
 fn fix_near(position: Vector, angle: F64) -> Fix {

@@ -1,8 +1,7 @@
 // When two moons come close, and how close. All of it goes by their true places.
 import ./moons { Moon }
-import ./orrery { run_to, ticks_per_day }
+import ./orrery { ticks_per_day, true_place }
 import ./sky { Sky, earliest_tick, foresight_ticks, record_ticks }
-import ./vector { Vector }
 
 pub const search_days = 60
 pub const search_ticks = search_days * ticks_per_day
@@ -24,8 +23,6 @@ pub fn Pair.new(a: Moon, b: Moon) -> Pair {
 pub proof fn same_from_either_moon(home: Moon, partner: Moon) {
   claim identical(Pair(home, partner), Pair(partner, home))
 }
-
-spec fn true_place(moon: Moon, tick: Int) -> Vector { run_to(tick).fix(moon).position() }
 
 spec fn true_distance(pair: Pair, tick: Int) -> F64 {
   (true_place(pair.outer, tick) - true_place(pair.inner, tick)).length()
@@ -74,6 +71,9 @@ fn is_pass(sky: Sky, pair: Pair, tick: Int) -> Bool {
   // Most ticks are beaten by a neighbor, so those are tried first.
   apart = distance(sky, pair, tick)
   for offset in 1..=foresight_ticks {
+    invariant every earlier in (tick - offset + 1)..tick { apart < true_distance(pair, earlier) }
+    invariant every later in (tick + 1)..(tick + offset) { apart <= true_distance(pair, later) }
+
     if not (apart < distance(sky, pair, tick - offset)
         and apart <= distance(sky, pair, tick + offset)) {
       return false
@@ -114,6 +114,10 @@ pub fn nearest(sky: Sky, pair: Pair) -> F64 {
 
   var least = distance(sky, pair, sky.ticks)
   for tick in (sky.ticks - record_ticks)..sky.ticks {
+    invariant any at in first..=sky.ticks { identical(least, true_distance(pair, at)) }
+    invariant not (true_distance(pair, sky.ticks) < least)
+    invariant every done in first..tick { not (true_distance(pair, done) < least) }
+
     apart = distance(sky, pair, tick)
     if apart < least { least = apart }
   }

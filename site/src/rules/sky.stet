@@ -1,7 +1,7 @@
 // The moving system, and its memory. Nothing here knows where anyone is looking from.
 import ./almanac { Almanac, ticks_per_reading }
 import ./moons { Moon }
-import ./orrery { Fix, run_to, ticks_per_day }
+import ./orrery { Fix, ticks_per_day, true_fix, true_place }
 import ./record { Record, days_kept, readings_per_day }
 import ./vector { Vector }
 
@@ -99,7 +99,7 @@ pub fn Sky.day(self) -> Int { @ticks / ticks_per_day }
 
 // Where a moon truly is, at any tick from the record's first until two days from now.
 pub fn Sky.place(self, moon: Moon, tick: Int) -> Vector {
-  claim identical(result, run_to(tick).fix(moon).position())
+  claim identical(result, true_place(moon, tick))
 
   @almanac.fix(moon, tick).position()
 }
@@ -110,7 +110,7 @@ pub fn Sky.is_settled(self) -> Bool { @part_tick == 0.0 }
 // Where to show a moon. While the clock runs that's between two fixes, so that slow motion is
 // smooth.
 pub fn Sky.now(self, moon: Moon) -> Fix {
-  claim if @is_settled() { identical(result, run_to(@ticks).fix(moon)) }
+  claim if @is_settled() { identical(result, true_fix(moon, @ticks)) }
 
   here = @almanac.fix(moon, @ticks)
   if @is_settled() { here } else { here + (@almanac.fix(moon, @ticks + 1) - here) * @part_tick }
@@ -118,7 +118,7 @@ pub fn Sky.now(self, moon: Moon) -> Fix {
 
 // A point of a moon's trail, which starts from where the moon is shown.
 pub fn Sky.seen(self, moon: Moon, age: Int) -> Fix {
-  claim if age > 0 { identical(result, run_to(@ticks + 1 - age).fix(moon)) }
+  claim if age > 0 { identical(result, true_fix(moon, @ticks + 1 - age)) }
 
   if age == 0 { @now(moon) } else { @almanac.fix(moon, @ticks + 1 - age) }
 }

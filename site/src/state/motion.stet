@@ -66,6 +66,7 @@ pub fn travel(trip: Trip) {
       :refuse(_) => @destination == old @destination and @is_playing == old @is_playing
     }
   }
+
   claim @sky.ticks == old @sky.ticks
 
   match trips.plan(edit @sky, trip) {

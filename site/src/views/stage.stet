@@ -67,7 +67,13 @@ fn animate(canvas: HTMLCanvasElement) {
     now = await Window.next_frame()
     seconds = (now - (last_frame else now)) / 1000.0
     last_frame = now
-    camera.follow(motion.sky, observer.looking, seconds, is_instant: motion.is_unwelcome(), is_paused: not motion.is_playing)
+    camera.follow(
+      motion.sky,
+      observer.looking,
+      seconds,
+      is_instant: motion.is_unwelcome(),
+      is_paused: not motion.is_playing,
+    )
     size = fit(canvas, pen)
     @targets = if observer.looking.mode == :surface {
       surface.draw(pen, size, motion.sky, observer.looking, camera.spin)
