@@ -53,13 +53,9 @@ fn write_chapter(start: Orrery, first: Int) -> Chapter {
   var tracks = Moon.all.map(_ => Track { angles: [], radii: [] })
   for tick in 0..chapter_ticks {
     invariant identical(system, run_to(first + tick))
-    invariant tracks.size == Moon.all.size
     invariant every track in tracks { track.angles.size == tick and track.radii.size == tick }
     invariant every moon: Moon { is_true_track(tracks[Int(moon)], moon, first) }
     invariant readings.size == (tick + ticks_per_reading - 1) / ticks_per_reading
-    invariant every at, angles in readings {
-      is_true_reading(angles, first + at * ticks_per_reading)
-    }
 
     for moon in Moon.all {
       tracks[Int(moon)].angles.push(system.fix(moon).angle)

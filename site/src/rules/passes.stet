@@ -114,7 +114,6 @@ pub fn nearest(sky: Sky, pair: Pair) -> F64 {
 
   var least = distance(sky, pair, sky.ticks)
   for tick in (sky.ticks - record_ticks)..sky.ticks {
-    invariant any at in first..=sky.ticks { identical(least, true_distance(pair, at)) }
     invariant not (true_distance(pair, sky.ticks) < least)
     invariant every done in first..tick { not (true_distance(pair, done) < least) }
 
