@@ -14,6 +14,12 @@ pub Fix is vector
 
 pub fn Fix.position(self) -> Vector { Vector.polar(@radius, @angle) }
 
+// By the law of cosines, which is quicker than finding both positions.
+pub fn Fix.distance_to(self, other: Fix) -> F64 {
+  across = @radius - other.radius
+  (across * across + 2.0 * @radius * other.radius * (1.0 - (@angle - other.angle).cos())).sqrt()
+}
+
 // Both lists are in the order of `Moon.all`.
 pub type Orrery { bodies: List<Body>, fixes: List<Fix> }
 
@@ -44,8 +50,6 @@ pub spec fn run_to(tick: Int) -> Orrery {
 pub spec fn true_fix(moon: Moon, tick: Int) -> Fix {
   run_to(tick).fixes.get(Int(moon)) else Fix { angle: 0.0, radius: 0.0 }
 }
-
-pub spec fn true_place(moon: Moon, tick: Int) -> Vector { true_fix(moon, tick).position() }
 
 // Of all the angles that point at this position, it takes the nearest to `angle`.
 fn fix_near(position: Vector, angle: F64) -> Fix {

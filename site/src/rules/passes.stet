@@ -1,6 +1,6 @@
 // When two moons come close, and how close. All of it goes by their true places.
 import ./moons { Moon }
-import ./orrery { ticks_per_day, true_place }
+import ./orrery { ticks_per_day, true_fix }
 import ./sky { Sky, earliest_tick, foresight_ticks, record_ticks }
 
 pub const search_days = 60
@@ -25,13 +25,21 @@ pub proof fn same_from_either_moon(home: Moon, partner: Moon) {
 }
 
 spec fn true_distance(pair: Pair, tick: Int) -> F64 {
-  (true_place(pair.outer, tick) - true_place(pair.inner, tick)).length()
+  opaque
+
+  true_fix(pair.inner, tick).distance_to(true_fix(pair.outer, tick))
+}
+
+spec fn is_under_90_degrees(pair: Pair, tick: Int) -> Bool {
+  opaque
+
+  true_fix(pair.inner, tick).position().dot(true_fix(pair.outer, tick).position()) > 0.0
 }
 
 // They're under 90 degrees apart, and nearer than at any other half hour within two days either
 // way. A tie goes to the earlier.
 pub spec fn is_close_pass(pair: Pair, tick: Int) -> Bool {
-  true_place(pair.inner, tick).dot(true_place(pair.outer, tick)) > 0.0
+  is_under_90_degrees(pair, tick)
     and (every earlier in (tick - 96)..tick {
       true_distance(pair, tick) < true_distance(pair, earlier)
     })
@@ -62,7 +70,13 @@ pub spec fn is_right_jump(pair: Pair, now: Int, way: Way, landing: Int?) -> Bool
 fn distance(sky: Sky, pair: Pair, tick: Int) -> F64 {
   claim identical(result, true_distance(pair, tick))
 
-  (sky.place(pair.outer, tick) - sky.place(pair.inner, tick)).length()
+  sky.place(pair.inner, tick).distance_to(sky.place(pair.outer, tick))
+}
+
+fn are_on_one_side(sky: Sky, pair: Pair, tick: Int) -> Bool {
+  claim result == is_under_90_degrees(pair, tick)
+
+  sky.place(pair.inner, tick).position().dot(sky.place(pair.outer, tick).position()) > 0.0
 }
 
 fn is_pass(sky: Sky, pair: Pair, tick: Int) -> Bool {
@@ -80,7 +94,15 @@ fn is_pass(sky: Sky, pair: Pair, tick: Int) -> Bool {
     }
   }
 
-  sky.place(pair.inner, tick).dot(sky.place(pair.outer, tick)) > 0.0
+  prove every earlier in (tick - 96)..tick {
+    true_distance(pair, tick) < true_distance(pair, earlier)
+  }
+
+  prove every later in (tick + 1)..=(tick + 96) {
+    true_distance(pair, tick) <= true_distance(pair, later)
+  }
+
+  are_on_one_side(sky, pair, tick)
 }
 
 // The tick of the nearest pass that's strictly after, or before, the sky's own time.

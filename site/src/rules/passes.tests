@@ -27,12 +27,8 @@ test "a pass is found from just 60 days off, and not from half an hour more" {
   expect jump(edit sky, pair, :next) == "637, 21:30 at 527,000 km"
 }
 
-// The model goes by angles and the law of cosines, on a clock that simply runs.
-fn gap(a: Fix, b: Fix) -> F64 {
-  (
-    a.radius.powi(2) + b.radius.powi(2) - 2.0 * a.radius * b.radius * (a.angle - b.angle).cos()
-  ).sqrt()
-}
+// The model goes by x and y, on a clock that simply runs.
+fn gap(a: Fix, b: Fix) -> F64 { (a.position() - b.position()).length() }
 
 fn is_model_pass(gaps: [F64], tick: Int, a: Fix, b: Fix) -> Bool {
   around = gaps[tick - 96..=tick + 96]
@@ -70,4 +66,16 @@ test "every pair's jumps and nearest approach are those of a plain model" {
   }
 
   expect landings > 1000
+}
+
+test "jumps work from any half hour, even where the history round it had been dropped" {
+  set_time_limit(120s)
+  var sky = Sky()
+  pair = Pair(:galop, :conga)
+  for now in [144 * 48, 146 * 48 - 1, 146 * 48, 150 * 48 - 1, 150 * 48, 152 * 48 - 1, 152 * 48] {
+    sky.go_to(2600 * 48 + now)
+    sky.go_to(now)
+    expect at_hand(sky, pair) is none and nearest(sky, pair) > 2.0
+    expect find(edit sky, pair, :previous) is none and find(edit sky, pair, :next) is none
+  }
 }

@@ -1,9 +1,8 @@
 // The moving system, and its memory. Nothing here knows where anyone is looking from.
 import ./almanac { Almanac, ticks_per_reading }
 import ./moons { Moon }
-import ./orrery { Fix, ticks_per_day, true_fix, true_place }
+import ./orrery { Fix, ticks_per_day, true_fix }
 import ./record { Record, days_kept, readings_per_day }
-import ./vector { Vector }
 
 pub const trail_ticks = 48 * ticks_per_day
 pub const record_ticks = days_kept * ticks_per_day
@@ -98,10 +97,10 @@ fn record_at(history: Almanac, tick: Int) -> Record {
 pub fn Sky.day(self) -> Int { @ticks / ticks_per_day }
 
 // Where a moon truly is, at any tick from the record's first until two days from now.
-pub fn Sky.place(self, moon: Moon, tick: Int) -> Vector {
-  claim identical(result, true_place(moon, tick))
+pub fn Sky.place(self, moon: Moon, tick: Int) -> Fix {
+  claim identical(result, true_fix(moon, tick))
 
-  @almanac.fix(moon, tick).position()
+  @almanac.fix(moon, tick)
 }
 
 // Whether it's on the half hour itself, and not on its way to the next.
