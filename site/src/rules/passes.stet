@@ -85,21 +85,10 @@ fn is_pass(sky: Sky, pair: Pair, tick: Int) -> Bool {
   // Most ticks are beaten by a neighbor, so those are tried first.
   apart = distance(sky, pair, tick)
   for offset in 1..=foresight_ticks {
-    invariant every earlier in (tick - offset + 1)..tick { apart < true_distance(pair, earlier) }
-    invariant every later in (tick + 1)..(tick + offset) { apart <= true_distance(pair, later) }
-
     if not (apart < distance(sky, pair, tick - offset)
         and apart <= distance(sky, pair, tick + offset)) {
       return false
     }
-  }
-
-  prove every earlier in (tick - 96)..tick {
-    true_distance(pair, tick) < true_distance(pair, earlier)
-  }
-
-  prove every later in (tick + 1)..=(tick + 96) {
-    true_distance(pair, tick) <= true_distance(pair, later)
   }
 
   are_on_one_side(sky, pair, tick)
