@@ -68,6 +68,8 @@ The compiler checks that only the sky writes a record, that only `propose` and `
 
 It's proved that, of the entries that can be read, just each pair's first that's borne out is kept, with its order and its day, and that every other item in the list is counted. Reading the text into that list is only tested. So are the notices, and that the page judges by the opening record, which is the same on every visit.
 
+**Undoing an erasing never removes or changes an entry that was logged since, and an entry that comes back is exactly as it was.** The tab that erased offers "Undo erase" until she uses it, erases again, or reloads or leaves the page. The erased entries come back in their old order, as older than any that were logged since, in any tab. Those that had been left out as damaged don't. Nor does one whose pair she has logged again, from either moon, since each pair is logged once and the newer entry has to stay.
+
 The gravity, the views and the saving are only tested. The notes' pitches are tested, but no test hears them. The proofs are about calls that return, and those about the page's state rest on Stet's experimental model of a page.
 
 ## What was decided
@@ -87,6 +89,8 @@ The gravity, the views and the saving are only tested. The notes' pitches are te
 - A pass that's exactly 60 days off is within reach, and the 144 days of the nearest approach include both ends.
 - "Approaching" compares with the half hour before, so it's still said at the pass itself.
 - On an upright phone, the lane switch and the zoom buttons are at the top of the sky, since "behind" and "ahead" are always in its lower half. On any small screen, "Run backward" shows only its icon.
+- The outline that marks a close pass breaks off round the two moons' names, "behind" and "ahead".
+- Each tab can undo its own latest erasing, even if another tab has erased since.
 - Below four frames a second the days may pass more slowly, but each moon is in the same place on a given day.
 - Moons are drawn far larger than life, and from the surface the rings are tipped a little. A shared lane is drawn about four times as wide, unless you switch that off.
 
