@@ -8,7 +8,8 @@ import ./verdict { Doubt }
 
 pub data Entry { relationship: Relationship, day: Int }
 
-// Other files can't write `entries`, so an entry comes in by `propose` or `from_saved`.
+// Other files can't write `entries`, so an entry comes in by `propose` or `from_saved`, or from
+// another logbook by `restore`.
 pub type Logbook { pub readonly entries: List<Entry> }
   // Each pair is logged once, whichever of its moons it was seen from.
   // allow(slow-guard): twelve moons make only 66 pairs.
@@ -21,6 +22,10 @@ pub type Logbook { pub readonly entries: List<Entry> }
   claim every entry in @entries { is_possible(entry.relationship) }
   // No method drops or rewrites an entry, even one that's added later.
   claim every method {
+    every entry in old @entries { @entries.has(entry) }
+  }
+  // Nor does any move one, except that `restore` puts older entries before them all.
+  claim every method except [restore] {
     every at, entry in old @entries { @entries.get(at) == entry }
   }
 
@@ -133,6 +138,30 @@ fn Logbook.admit(edit self, entry: Entry, record: Record) -> Outcome {
   if verdict.doubt(record.between(home, partner), bond) is some(doubt) { return :doubted(doubt) }
   @entries.push(entry)
   :credited
+}
+
+// Brings back the entries of an erased logbook, as older than those that were logged since. If a
+// pair has been logged again, its newer entry stands.
+pub fn Logbook.restore(edit self, erased: Logbook) {
+  spec since = old @entries
+  claim @entries
+    == erased.entries.filter(entry => every newer in since { not is_same_pair(newer, entry) })
+      + since
+
+  // What was logged since is still the newest, unchanged and in its order.
+  claim @entries.size >= since.size and @entries[@entries.size - since.size..] == since
+
+  // No entry is made up or altered, and she has no erased pair to name again.
+  claim every entry in @entries { since.has(entry) or erased.entries.has(entry) }
+  claim every lost in erased.entries {
+    any entry in @entries { is_same_pair(entry, lost) }
+  }
+
+  returning = erased.entries.filter(entry => {
+    @entry_for(entry.relationship.home, entry.relationship.partner) is none
+  })
+
+  @entries = returning + @entries
 }
 
 // Those of `known` that aren't logged yet.

@@ -135,3 +135,37 @@ test "text with no readable list of entries is refused whole" {
   text = each("", "[]", `{}`, `{"entries":null}`, `{"entries":{}}`, `{"entries":[7`)
   expect from_saved(text, Sky().record) is none
 }
+
+// Gives each item a day of its own, with the later ones on earlier days.
+fn logbook_from(mix: [Specimen], first_day: Int, record: Record) -> Logbook {
+  var written = List<Text>()
+  for at, specimen in mix {
+    written.push(specimen.text.replace("150", "{first_day - at}"))
+  }
+
+  from_saved(saved_list(written), record)?.book else panic("the list can't be read")
+}
+
+test "erased entries come back in order, under the newer ones, unless their pair is logged again" {
+  record = Sky().record
+  erased = logbook_from([:samba, :polka, :tango], 500, record)
+  (since, days): (List<Specimen>, List<Int>) = each(
+    ([], [500, 499, 498]),
+    ([:polka], [500, 498, 200]),
+    ([:from_polka], [500, 498, 200]),
+    ([:tango, :samba], [499, 200, 199]),
+    ([:tango, :from_polka, :samba], [200, 199, 198]),
+  )
+  newer = logbook_from(since, 200, record)
+  var book = copy newer
+  book.restore(erased)
+  expect book.entries.map(entry => entry.day) == days
+  expect book.entries.all(entry => erased.entries.has(entry) or newer.entries.has(entry))
+}
+
+test "restoring an empty logbook changes nothing" {
+  newer = logbook_from([:samba, :polka], 200, Sky().record)
+  var book = copy newer
+  book.restore(Logbook())
+  expect book == newer
+}
