@@ -32,6 +32,14 @@ pub fn log_rhythm(tab: BrowserTab, partner: Str, partner_laps: Int, home: Str, h
 
 pub fn text_of(tab: BrowserTab, selector: Str) -> Text { tab.texts(css(selector)).join("|") }
 
+// Each entry's sentence and day, with the last that was logged first.
+pub fn listed(tab: BrowserTab) -> Text {
+  tab.click(css(".tally"))
+  text_of(tab, ".entries :is(span > span, small)").replace(" · See it again", "")
+}
+
+pub fn erase(tab: BrowserTab) { click_each(tab, [css(".tally"), "Start a new logbook", "Erase"]) }
+
 pub fn clock(tab: BrowserTab) -> Text { text_of(tab, ".day") }
 
 pub fn is_traveling(tab: BrowserTab) -> Bool { text_of(tab, ".traveling") != "" }

@@ -1,7 +1,7 @@
 // What the page makes of a saved logbook that has been damaged.
 import json
 import test_tabs { BrowserTab, css }
-import ./helpers { click_each, log_rhythm, open_page, text_of }
+import ./helpers { click_each, erase, listed, log_rhythm, open_page, text_of }
 
 with test_tabs
 
@@ -30,12 +30,6 @@ fn reload_with(tab: BrowserTab, saved: Str) {
 
 fn tally_and_notice(tab: BrowserTab) -> (Text, Text) {
   (text_of(tab, ".tally"), text_of(tab, ".desk [role=alert]"))
-}
-
-// Each entry's sentence and day, with the last that was logged first.
-fn listed(tab: BrowserTab) -> Text {
-  tab.click(css(".tally"))
-  text_of(tab, ".entries :is(span > span, small)").replace(" · See it again", "")
 }
 
 test "one damaged entry is left out and announced, and the others keep their days" {
@@ -132,4 +126,55 @@ test "damage that's done while the page is open is announced, even if a save is 
   expect tally_and_notice(tab).1 == one_left_out
   log_rhythm(tab, "Samba", 2, "Pavane", 1)
   expect tally_and_notice(tab).1 == ""
+}
+
+test "an entry that was left out doesn't come back, and one whose day is out of range does" {
+  tab = open_page()
+  reload_with(tab, logbook_of([rhythm("polka", 3, 2, "bolero", 9000), "7"]))
+  expect tally_and_notice(tab) == ("1 of 17", one_left_out)
+  erase(tab)
+  tab.click("Undo erase")
+  expect tally_and_notice(tab) == ("1 of 17", "")
+  expect listed(tab) == "Polka makes 3 laps to Bolero's 2.|Day 9,000"
+  expect tab.count(css(".entries [form]")) == 0
+  expect tab.stored(:local, "logbook") == logbook_of([rhythm("polka", 3, 2, "bolero", 9000)])
+}
+
+test "an erasing and its undoing both allow for saves that this tab has yet to hear of" {
+  tab = open_page()
+  reload_with(tab, logbook_of([polka]))
+  tab.store(:local, "logbook", logbook_of([polka, minuet]), is_heard: false)
+  erase(tab)
+  tab.store(:local, "logbook", logbook_of([samba, "7"]), is_heard: false)
+  tab.click("Undo erase")
+  expect tab.stored(:local, "logbook") == logbook_of([polka, minuet, samba])
+  expect tally_and_notice(tab) == ("3 of 17", one_left_out)
+}
+
+test "an undo that can't be saved shows all the same, and the next save includes it" {
+  tab = open_page()
+  reload_with(tab, logbook_of([polka, minuet]))
+  erase(tab)
+  tab.set_storage_full(true)
+  tab.click("Undo erase")
+  expect text_of(tab, ".tally") == "2 of 17" and tab.stored(:local, "logbook") == logbook_of([])
+  expect tab.screen().contains("Your changes couldn't be saved")
+  tab.set_storage_full(false)
+  tab.click("Observe")
+  log_rhythm(tab, "Samba", 2, "Pavane", 1)
+  expect tab.stored(:local, "logbook")
+    == logbook_of([polka, minuet, rhythm("samba", 2, 1, "pavane", 144)])
+}
+
+test "after a failed save, erasing spares another tab's entry that it couldn't bring back" {
+  tab = open_page()
+  tab.set_storage_full(true)
+  log_rhythm(tab, "Polka", 3, "Bolero", 2)
+  tab.set_storage_full(false)
+  tab.store(:local, "logbook", logbook_of([samba]))
+  erase(tab)
+  expect tab.screen().contains("Your changes couldn't be saved")
+  tab.click("Undo erase")
+  expect listed(tab) == "Polka makes 3 laps to Bolero's 2.|Day 144"
+  expect tab.stored(:local, "logbook") == logbook_of([samba])
 }

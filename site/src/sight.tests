@@ -1,6 +1,11 @@
-// What's in sight once the visitor has picked a pair.
+// What's in sight once the visitor has picked a pair, or erased her logbook.
 import test_tabs { BoundingBox, BrowserTab, css, open_blank_tab, wait }
-import ./helpers { chosen, click_each, click_sky, color_from_middle, go_to_day, open_page }
+import ./helpers {
+  chosen, click_each, click_sky, color_from_middle, erase, go_to_day, log_rhythm, open_page,
+  text_of,
+}
+import ./rules/sky { Sky }
+import ./rules/survey
 
 with test_tabs
 
@@ -109,6 +114,40 @@ test "a tap that picks no pair leaves the logbook open" {
 
   tab.click("Observe")
   expect chosen(tab) == "Pavane"
+}
+
+fn log_everything(tab: BrowserTab) {
+  for found in survey.relationships_in(Sky().record) {
+    (home, partner) = (found.home.title, found.partner.title)
+
+    // Pressing the partner that she's still watching would stop watching it.
+    if chosen(tab).ends_with("|{partner}") { tab.click("Watch {partner}") }
+    match found.bond {
+      :rhythm(ratio) => log_rhythm(tab, partner, ratio.partner, home, ratio.home)
+      :horseshoe => click_each(tab, ["Stand on {home}", "Watch {partner}", "Horseshoe", "Log it"])
+      :tadpole(side) => {
+        click_each(tab, ["Stand on {home}", "Watch {partner}", "Tadpole"])
+        tab.type("Side", side.name)
+        tab.click("Log it")
+      }
+    }
+  }
+}
+
+test "on a phone, the offer to undo is in sight after a full logbook is erased, and takes a key" {
+  set_time_limit(240s)
+  tab = open_at(390, 844)
+  log_everything(tab)
+  saved = tab.stored(:local, "logbook")
+  erase(tab)
+  expect text_of(tab, ".tally") == "0 of 17" and not tab.is_visible("The dance card is full")
+  expect is_within(tab, "Undo erase", ".leaf") and is_within(tab, "Undo erase", "main")
+  tab.press("tab")
+  expect tab.is_focused("Undo erase")
+  tab.press("enter")
+  expect text_of(tab, ".tally") == "17 of 17" and is_within(tab, css(".credit h3"), ".leaf")
+  expect tab.is_visible("The dance card is full") and tab.is_focused(css(".leaf"))
+  expect tab.stored(:local, "logbook") == saved
 }
 
 // The box round "behind" and "ahead", which flank Bolero, with 12 pixels to spare.

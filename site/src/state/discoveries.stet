@@ -33,9 +33,21 @@ pub var findable = survey.relationships_in(@opening_record)
 pub live missing = @book.missing(@findable)
 pub live tally = @findable.size - @missing.size
 
+// What this tab last erased, for as long as she can undo that.
+var erased: Logbook? = none
+pub live can_undo_erase = @erased is not none
+
 pub fn erase() {
-  @saved.set(Logbook())
+  // This includes anything that another tab has logged, and this one has yet to hear of.
+  @erased = @saved.change(latest => replace(edit latest, Logbook()))
   @left_out = count_left_out()
+}
+
+pub fn undo_erase() {
+  returning = @erased.take() else return
+  at_risk = count_left_out()
+  @saved.change(latest => latest.restore(returning))
+  update_notice(at_risk)
 }
 
 fn current_evidence() -> (Record, Int) {
@@ -53,8 +65,11 @@ pub fn propose(relationship: Relationship) -> Outcome {
   (record, day) = current_evidence()
   at_risk = count_left_out()
   outcome = @saved.change(latest => latest.propose(relationship, record, day))
-
-  // A save ends the notice. But if this tab hadn't heard of the damage, she has yet to be told.
-  @left_out = if at_risk == @left_out { count_left_out() } else { at_risk }
+  update_notice(at_risk)
   outcome
+}
+
+// A save ends the notice. But if this tab hadn't heard of the damage, she has yet to be told.
+fn update_notice(at_risk: Int) {
+  @left_out = if at_risk == @left_out { count_left_out() } else { at_risk }
 }

@@ -10,6 +10,9 @@ import ./figure { Figure }
 import ./trip_button { TripButton }
 
 pub view LogPages(on.visit: Relationship) {
+  if discoveries.can_undo_erase {
+    <button class="small" on.click={discoveries.undo_erase()}>"Undo erase"</button>
+  }
   if discoveries.book.entries.is_empty() {
     <p class="aside">
       "Nothing is logged yet. Stand on a moon, watch another, and name what you see."
@@ -55,6 +58,7 @@ action ask_to_erase() {
 
   if await dialog.confirm(
     "Erase everything in your logbook?",
+    detail: "You can undo this until you reload or leave the page.",
     accept: "Erase",
     is_destructive: true,
   ) {

@@ -1,0 +1,137 @@
+// Taking back "Start a new logbook".
+import test_tabs { BrowserTab, css, wait }
+import ./helpers {
+  chosen, click_each, clock, erase, go_to_day, listed, log_rhythm, open_paused, text_of,
+}
+
+with test_tabs
+
+const horseshoe = "Reel trades lanes with Jig each time that they meet."
+const polka = "Polka makes 3 laps to Bolero's 2."
+const samba = "Samba makes 2 laps to Pavane's 1."
+
+fn log_horseshoe(tab: BrowserTab) {
+  click_each(tab, ["Stand on Jig", "Watch Reel", "Horseshoe", "Log it"])
+}
+
+fn tally_and_offer(tab: BrowserTab) -> (Text, Bool) {
+  tab.click(css(".tally"))
+  (text_of(tab, ".tally"), tab.is_visible("Undo erase"))
+}
+
+test "undoing brings back each entry as it was, and leaves the clock and the viewpoint alone" {
+  set_time_limit(120s)
+  tab = open_paused()
+  expect tally_and_offer(tab) == ("0 of 17", false)
+  tab.click("Observe")
+  go_to_day(tab, 500)
+  log_horseshoe(tab)
+  go_to_day(tab, 150)
+  log_rhythm(tab, "Polka", 3, "Bolero", 2)
+  saved = tab.stored(:local, "logbook")
+  click_each(tab, [css(".tally"), "Start a new logbook"])
+  expect tab.is_visible("You can undo this until you reload or leave the page.")
+  tab.click("Cancel")
+  expect tally_and_offer(tab) == ("2 of 17", false)
+  erase(tab)
+  expect tally_and_offer(tab) == ("0 of 17", true)
+
+  tab.click("Undo erase")
+  expect tally_and_offer(tab) == ("2 of 17", false)
+  expect listed(tab) == "{polka}|Day 150|{horseshoe}|Day 500"
+  tab.click("Observe")
+  expect clock(tab) == "Day 150, 00:00" and tab.is_visible("Play") and chosen(tab) == "Bolero|Polka"
+  tab.reload()
+  expect listed(tab) == "{polka}|Day 150|{horseshoe}|Day 500"
+  expect tab.stored(:local, "logbook") == saved
+}
+
+test "what was logged since stays as the newest, and the ticks and the leads follow" {
+  set_time_limit(120s)
+  tab = open_paused()
+  log_horseshoe(tab)
+  log_rhythm(tab, "Minuet", 5, "Pavane", 3)
+  erase(tab)
+  go_to_day(tab, 200)
+  click_each(tab, [
+    "Observe", "Stand on Bolero", "Watch Galop", "Tadpole", "Log it", "Stand on Jig",
+  ])
+  expect text_of(tab, ".moons .logged") == ""
+  expect tally_and_offer(tab) == ("1 of 17", true)
+
+  tab.click("Undo erase")
+  expect tally_and_offer(tab) == ("3 of 17", false)
+  expect listed(tab)
+    == "Galop is trapped ahead of Bolero.|Day 200|Minuet makes 5 laps to Pavane's 3.|Day 144|"
+      + "{horseshoe}|Day 144"
+  tab.click("Observe")
+  expect text_of(tab, ".moons .logged") == "Reel"
+  expect tab.is_visible("All of Jig's relationships are logged.")
+}
+
+test "a pair that has been logged again, from either moon, keeps its newer entry" {
+  set_time_limit(120s)
+  tab = open_paused()
+  log_horseshoe(tab)
+  log_rhythm(tab, "Polka", 3, "Bolero", 2)
+  erase(tab)
+  go_to_day(tab, 200)
+  (home, partner) = each(("Jig", "Reel"), ("Reel", "Jig"))
+  click_each(tab, ["Observe", "Stand on {home}", "Watch {partner}", "Horseshoe", "Log it"])
+  click_each(tab, [css(".tally"), "Undo erase"])
+  expect tally_and_offer(tab) == ("2 of 17", false)
+  expect listed(tab)
+    == "{partner} trades lanes with {home} each time that they meet.|Day 200|{polka}|Day 144"
+}
+
+test "only the latest erasing can be undone, and one that's canceled doesn't count" {
+  set_time_limit(120s)
+  tab = open_paused()
+  log_horseshoe(tab)
+  erase(tab)
+  tab.click("Observe")
+  log_rhythm(tab, "Polka", 3, "Bolero", 2)
+  answer = each("Erase", "Cancel")
+  click_each(tab, [css(".tally"), "Start a new logbook", answer, "Undo erase"])
+  if answer == "Erase" {
+    expect tally_and_offer(tab) == ("1 of 17", false) and listed(tab) == "{polka}|Day 144"
+  } else {
+    expect listed(tab) == "{polka}|Day 144|{horseshoe}|Day 144"
+  }
+}
+
+test "a reload ends the offer" {
+  tab = open_paused()
+  log_horseshoe(tab)
+  erase(tab)
+  expect tally_and_offer(tab) == ("0 of 17", true)
+  tab.reload()
+  expect tally_and_offer(tab) == ("0 of 17", false)
+}
+
+test "only the tab that erased makes the offer, and its undo keeps the other's entry" {
+  set_time_limit(120s)
+  (first, second) = (open_paused(), open_paused())
+  log_horseshoe(first)
+  erase(first)
+  expect tally_and_offer(second) == ("0 of 17", false)
+  second.click("Observe")
+  log_rhythm(second, "Samba", 2, "Pavane", 1)
+  first.click("Undo erase")
+  for tab in [first, second] {
+    expect tally_and_offer(tab) == ("2 of 17", false)
+    expect listed(tab) == "{samba}|Day 144|{horseshoe}|Day 144"
+  }
+}
+
+test "two tabs that have both erased can each undo their own erasing" {
+  set_time_limit(120s)
+  (first, second) = (open_paused(), open_paused())
+  log_horseshoe(first)
+  erase(first)
+  log_rhythm(second, "Samba", 2, "Pavane", 1)
+  erase(second)
+  second.click("Undo erase")
+  first.click("Undo erase")
+  expect listed(second) == "{samba}|Day 144|{horseshoe}|Day 144"
+}
