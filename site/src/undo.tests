@@ -109,6 +109,18 @@ test "a reload ends the offer" {
   expect tally_and_offer(tab) == ("0 of 17", false)
 }
 
+test "leaving the page ends the offer, even if the browser keeps the page, and hiding it doesn't" {
+  tab = open_paused()
+  log_horseshoe(tab)
+  erase(tab)
+  tab.hide()
+  wait(10m)
+  tab.show()
+  expect tally_and_offer(tab) == ("0 of 17", true)
+  tab.fire_event(css("main"), "pagehide")
+  expect tally_and_offer(tab) == ("0 of 17", false)
+}
+
 test "only the tab that erased makes the offer, and its undo keeps the other's entry" {
   set_time_limit(120s)
   (first, second) = (open_paused(), open_paused())

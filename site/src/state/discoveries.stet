@@ -37,6 +37,14 @@ pub live tally = @findable.size - @missing.size
 var erased: Logbook? = none
 pub live can_undo_erase = @erased is not none
 
+// A browser may keep a page that she leaves, vars and all, in case she comes back.
+task end_offer_on_leaving {
+  run while @can_undo_erase
+
+  await Window.wait_for(["pagehide"])
+  @erased = none
+}
+
 pub fn erase() {
   // This includes anything that another tab has logged, and this one has yet to hear of.
   @erased = @saved.change(latest => replace(edit latest, Logbook()))
