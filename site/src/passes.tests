@@ -1,4 +1,4 @@
-import test_tabs { BrowserTab, wait }
+import test_tabs { BrowserTab, css, wait }
 import ./helpers {
   ask_for_day, click_each, clock, color_from_middle, day, finish_trip, go_to_day, is_traveling,
   open_paused, text_of,
@@ -126,4 +126,33 @@ test "each view from overhead marks a pass on the sky, and nothing else" {
 
   go_to_day(tab, 145)
   expect not is_marked(tab, 0)
+}
+
+// Whether the mark's pale gold is anywhere in a patch of the sky. Jig's own yellow has less blue.
+fn has_outline(tab: BrowserTab, left: Int, top: Int, width: Int, height: Int) -> Bool {
+  for y in top..top + height {
+    for x in left..left + width by 2 {
+      color = tab.color_at(css("#sky"), F64(x), F64(y))
+      if color.r > 150 and color.r > color.g and 54 <= 100 * color.b / color.r <= 75 { return true }
+    }
+  }
+
+  false
+}
+
+test "the mark's outline keeps clear of the words beside it" {
+  set_time_limit(120s)
+  tab = open_paused()
+  click_each(tab, ["Stand on Jig", "Watch Reel", "Next close pass"])
+  wait(3s)
+  expect now(tab) == "Day 155, 08:30|Close pass: 62,000 km"
+
+  // It goes under Jig, left of Reel, and between the two names.
+  expect has_outline(tab, 444, 670, 8, 6) and has_outline(tab, 337, 636, 6, 6)
+  expect has_outline(tab, 404, 624, 6, 8)
+
+  // These are "behind", "Jig" and "Reel".
+  expect not has_outline(tab, 379, 657, 42, 12)
+  expect not has_outline(tab, 436, 621, 23, 16)
+  expect not has_outline(tab, 341, 609, 36, 13)
 }

@@ -7,7 +7,7 @@ import ../rules/picking { Target }
 import ../rules/sky { Sky, trail_ticks }
 import ../rules/vector { Vector }
 import ../rules/viewpoint { Viewpoint }
-import ./pen { Pen, Sunlight, circle, disc, glow, label, line, outline, shadow_strength, sun_angle }
+import ./pen { Pen, Sunlight, circle, disc, glow, label, line, outline, shadow_strength, spare_label, sun_angle }
 import ./planet
 import ./stars
 
@@ -15,6 +15,12 @@ import ./stars
 const fade_steps = 16
 const shortest_stroke_pixels = 3.0
 const pass_mark_pixels = 19.0
+
+// The words that flank the home moon in a turning view, and where they are from it.
+const directions: List<(Text, Vector)> = [
+  ("behind", Vector { x: -48.0, y: 14.0 }),
+  ("ahead →", Vector { x: 54.0, y: 14.0 }),
+]
 
 // `scale` is in pixels for each unit of length.
 data Scene {
@@ -53,7 +59,7 @@ pub fn draw(
   })
 
   if is_at_pass and viewpoint.pair() is some((home, partner)) {
-    mark_pass(pen, scene.place(home, 0), scene.place(partner, 0))
+    scene.mark_pass(pen, size, targets[Int(home)], targets[Int(partner)])
   }
 
   for target in targets { scene.draw_moon(pen, target.moon, target.at, target.radius) }
@@ -72,21 +78,33 @@ fn draw_spoke(pen: Pen, center: Vector, home: Vector) {
   pen.set_line_dash([2, 6])
   line(pen, [center, center + (home - center) * 10.0], "#8b93bd70", 1.0)
   pen.set_line_dash([])
-  label(pen, "behind", home + Vector { x: -48.0, y: 14.0 }, "#8b93bd")
-  label(pen, "ahead →", home + Vector { x: 54.0, y: 14.0 }, "#8b93bd")
+  for (word, offset) in directions { label(pen, word, home + offset, "#8b93bd") }
 }
 
-// A gold loop round both moons.
-fn mark_pass(pen: Pen, home: Vector, partner: Vector) {
-  side = (partner - home).angle() + tau / 4.0
+// A gold loop round both moons, whose outline breaks off wherever it would cross their labels.
+fn Scene.mark_pass(self, pen: Pen, size: Vector, home: Target, partner: Target) {
+  side = (partner.at - home.at).angle() + tau / 4.0
   pen.begin_path()
-  pen.arc(home.x, home.y, pass_mark_pixels, side, side + tau / 2.0)
-  pen.arc(partner.x, partner.y, pass_mark_pixels, side - tau / 2.0, side)
+  pen.arc(home.at.x, home.at.y, pass_mark_pixels, side, side + tau / 2.0)
+  pen.arc(partner.at.x, partner.at.y, pass_mark_pixels, side - tau / 2.0, side)
   pen.close_path()
   pen.fill_style = "#f0cf8e30"
   pen.fill()
+
+  pen.save()
+  for target in [home, partner] {
+    spare_label(pen, size, target.moon.title, name_place(target.at, target.radius), is_bold: true)
+  }
+
+  if @viewpoint.mode == :turning {
+    for (word, offset) in directions { spare_label(pen, size, word, home.at + offset) }
+  }
+
   outline(pen, "#f0cf8e", 1.5)
+  pen.restore()
 }
+
+fn name_place(moon: Vector, radius: F64) -> Vector { moon - Vector { y: radius + 11.0 } }
 
 // Follows a moon back in time until its trail is `length` pixels long. Also returns how many
 // ticks that took.
@@ -148,12 +166,6 @@ fn Scene.draw_moon(self, pen: Pen, moon: Moon, at: Vector, radius: F64) {
     outline(pen, "#ffffff", 1.5)
   }
 
-  label(
-    pen,
-    moon.title,
-    at - Vector { y: radius + 11.0 },
-    moon.color,
-    is_bold: @viewpoint.has_chosen(moon),
-  )
+  label(pen, moon.title, name_place(at, radius), moon.color, is_bold: @viewpoint.has_chosen(moon))
   pen.global_alpha = 1
 }

@@ -8,6 +8,8 @@ pub type Pen = CanvasRenderingContext2D
 // The direction of the sun among the stars, in radians.
 pub const sun_angle = 2.4
 
+const label_margin_pixels = 3.0
+
 // Where the sun is, as an angle on the screen, and how dark its shadows are, from 0 to 1.
 pub data Sunlight { angle: F64, strength: F64 }
 
@@ -73,12 +75,30 @@ pub fn darken_night(pen: Pen, center: Vector, radius: F64, sun: Sunlight) {
   pen.fill()
 }
 
-pub fn label(pen: Pen, text: Str, at: Vector, color: Str, is_bold: Bool = false) {
+fn set_font(pen: Pen, is_bold: Bool) {
   pen.font = if is_bold { "600 14px system-ui, sans-serif" } else { "12px system-ui, sans-serif" }
   pen.text_align = :center
+}
+
+pub fn label(pen: Pen, text: Str, at: Vector, color: Str, is_bold: Bool = false) {
+  set_font(pen, is_bold)
   pen.stroke_style = "#070914b0"
   pen.line_width = 3
   pen.stroke_text(text, at.x, at.y)
   pen.fill_style = color
   pen.fill_text(text, at.x, at.y)
+}
+
+// Keeps the pen away from a label's place on a canvas of this size, until the pen is restored.
+pub fn spare_label(pen: Pen, size: Vector, text: Str, at: Vector, is_bold: Bool = false) {
+  set_font(pen, is_bold)
+  ink = pen.measure_text(text)
+  left = ink.actual_bounding_box_left + label_margin_pixels
+  right = ink.actual_bounding_box_right + label_margin_pixels
+  above = ink.actual_bounding_box_ascent + label_margin_pixels
+  below = ink.actual_bounding_box_descent + label_margin_pixels
+  elsewhere = Path2D()
+  elsewhere.rect(0, 0, size.x, size.y)
+  elsewhere.rect(at.x - left, at.y - above, left + right, above + below)
+  pen.clip(elsewhere, :evenodd)
 }
