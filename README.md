@@ -4,7 +4,7 @@ Twelve moons circle a ringed planet. Pin the view to one, let it turn with that 
 
 1. **Stand on a moon,** by clicking it, its trail or its name in the panel. *Pinned* keeps it in the middle. *Turning* holds it on a line below the planet, along which it slides if its orbit is oval. *Surface* puts you on the ground, on either side of the moon.
 2. **Watch another.** You get its whole trail, a count of both moons' laps and a chart of the angle between them. You can hear their laps too.
-3. **Name what you see,** and log it. The logbook stays in your browser. If you're stuck, ask for a lead.
+3. **Name what you see,** and log it. The logbook stays in your browser, and if you erase it, you can undo that until you reload or leave. If you're stuck, ask for a lead.
 4. **Travel in time.** Run the clock backward, drag the slider, go to a day, or jump from one of a pair's close passes to the next.
 
 It's written in Stet, whose pages are experimental, and has been tried only in Chromium.
@@ -50,7 +50,7 @@ These are proved:
 - A name is refused for want of laps only if the moons have done nothing to rule it out. The other reasons for a refusal are only tested.
 - The chart never shows a true name as slipping, or one that's refused for slipping or passing as held. Its line and its caption are only tested.
 
-The compiler checks that only the sky writes a record, that only `propose` and `erase` in discoveries.stet save anything, and that `propose` doesn't call for a new logbook. No claim sees into the browser's storage, so it's only tested that what `propose` saves is the logbook that it judged. Measuring the angles, the numbers in the first list, and turning the form's answers into a name are only tested too.
+The compiler checks that only the sky writes a record, that only `propose`, `erase` and `undo_erase` in discoveries.stet save anything, and that of those only `erase` calls for a new logbook. No claim sees into the browser's storage, so it's only tested that what `propose` saves is the logbook that it judged. Measuring the angles, the numbers in the first list, and turning the form's answers into a name are only tested too.
 
 **Rhythms are whole-number ratios in lowest terms.** It's proved that every ratio is in lowest terms, and that reducing one keeps its proportion. Its wording on the page is only tested.
 
@@ -69,6 +69,8 @@ The compiler checks that only the sky writes a record, that only `propose` and `
 It's proved that, of the entries that can be read, just each pair's first that's borne out is kept, with its order and its day, and that every other item in the list is counted. Reading the text into that list is only tested. So are the notices, and that the page judges by the opening record, which is the same on every visit.
 
 **Undoing an erasing never removes or changes an entry that was logged since, and an entry that comes back is exactly as it was.** The tab that erased offers "Undo erase" until she uses it, erases again, or reloads or leaves the page. The erased entries come back in their old order, as older than any that were logged since, in any tab. Those that had been left out as damaged don't. Nor does one whose pair she has logged again, from either moon, since each pair is logged once and the newer entry has to stay.
+
+It's proved that putting the two logbooks together gives exactly that list, with every name and day unchanged, and leaves no erased pair to be named again. It's only tested that the page puts together what it last erased and the newest saved logbook, and saves the result. So are the offer, the focus and the notices. The compiler checks that undoing can't work the clock or change the viewpoint.
 
 The gravity, the views and the saving are only tested. The notes' pitches are tested, but no test hears them. The proofs are about calls that return, and those about the page's state rest on Stet's experimental model of a page.
 
@@ -91,6 +93,7 @@ The gravity, the views and the saving are only tested. The notes' pitches are te
 - On an upright phone, the lane switch and the zoom buttons are at the top of the sky, since "behind" and "ahead" are always in its lower half. On any small screen, "Run backward" shows only its icon.
 - The outline that marks a close pass breaks off round the two moons' names, "behind" and "ahead".
 - Each tab can undo its own latest erasing, even if another tab has erased since.
+- Once a save has failed, a tab doesn't save over what another has saved meanwhile. That goes for erasing too, since it couldn't bring those entries back. The page says that the change wasn't saved.
 - Below four frames a second the days may pass more slowly, but each moon is in the same place on a given day.
 - Moons are drawn far larger than life, and from the surface the rings are tipped a little. A shared lane is drawn about four times as wide, unless you switch that off.
 
@@ -105,5 +108,5 @@ The page uses Stet's look, icons, tabs, dialog, extra/gestures and the buttons o
 - Zoomable's frame enlarges a finished picture, and the sky has to be redrawn at each scale.
 - extra/data_table, since the logbook is a short list of pictures, with nothing to sort.
 - widgets/range_slider, which is for two thumbs. The slider is the browser's own.
-- Toasts, since a verdict belongs beside its evidence, and should stay there.
+- Toasts, since a verdict belongs beside its evidence, and should stay there. "Undo erase" belongs in the Logbook tab, and has to stay too.
 - Tooltips, shortcuts, menus, combobox and extra/panes, since the controls are few, and are laid out in one narrow panel and a bar.
