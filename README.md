@@ -70,7 +70,7 @@ It's proved that, of the entries that can be read, just each pair's first that's
 
 **Undoing an erasing never removes or changes an entry that was logged since, and an entry that comes back is exactly as it was.** The tab that erased offers "Undo erase" until she uses it, erases again, or reloads or leaves the page. The erased entries come back in their old order, as older than any that were logged since, in any tab. Those that had been left out as damaged don't. Nor does one whose pair she has logged again, from either moon, since each pair is logged once and the newer entry has to stay.
 
-It's proved that putting the two logbooks together gives exactly that list, with every name and day unchanged, and leaves no erased pair to be named again. It's only tested that the page puts together what it last erased and the newest saved logbook, and saves the result. So are the offer, the focus and the notices. The compiler checks that undoing can't work the clock or change the viewpoint.
+It's proved that putting the two logbooks together gives exactly that list, with every name and day unchanged, and leaves no erased pair to be named again. It's only tested that the page puts together what it last erased and the newest saved logbook, and saves the result. So are the offer, the focus and the notices. The compiler checks that `undo_erase` can't work the clock or change the viewpoint.
 
 The gravity, the views and the saving are only tested. The notes' pitches are tested, but no test hears them. The proofs are about calls that return, and those about the page's state rest on Stet's experimental model of a page.
 
