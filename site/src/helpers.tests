@@ -38,7 +38,9 @@ pub fn listed(tab: BrowserTab) -> Text {
   text_of(tab, ".entries :is(span > span, small)").replace(" · See it again", "")
 }
 
-pub fn erase(tab: BrowserTab) { click_each(tab, [css(".tally"), "Start a new logbook", "Erase"]) }
+pub fn erase(tab: BrowserTab) {
+  click_each(tab, [css(".tally"), "Start a new logbook", "Erase"])
+}
 
 pub fn clock(tab: BrowserTab) -> Text { text_of(tab, ".day") }
 

@@ -7,7 +7,9 @@ import ../rules/picking { Target }
 import ../rules/sky { Sky, trail_ticks }
 import ../rules/vector { Vector }
 import ../rules/viewpoint { Viewpoint }
-import ./pen { Pen, Sunlight, circle, disc, glow, label, line, outline, shadow_strength, spare_label, sun_angle }
+import ./pen {
+  Pen, Sunlight, circle, disc, glow, label, line, outline, shadow_strength, spare_label, sun_angle,
+}
 import ./planet
 import ./stars
 
