@@ -15,64 +15,82 @@ It's written in Stet, whose pages are experimental, and has been tried only in C
 
 ## The rules
 
-**Changing the viewpoint never changes the motion,** nor where a trip under way ends. Only the visitor's own use of a control for time does. app.stet and package.stet keep the two apart.
+Each rule says what's proved of it, or checked by the compiler. **The rest is only tested.** For every rule, that includes the gravity, what the page draws and says, and reading and saving in the browser. Unless a rule says otherwise, it also includes handing the proved code the right day, pair or logbook. The proofs say nothing of a step that crashes, and those about the page's state rest on Stet's experimental model of a page.
 
-- The compiler checks that only the clock's task and a trip's move the sky once it's made, and that only TimeControls calls for a trip, a pause, or a change of speed or direction. None of them can use any of the page's files but the rules and the motion, so none can read the viewpoint. Nor can app.stet, which draws the controls.
-- The panel's buttons for a close pass or a logged day are no exception. They're submit buttons of a form in TimeControls, which learns their pair or day from the browser, when she presses one.
-- The compiler also checks that other files call just five of motion.stet's functions. It's proved that four leave the time and a trip's end as they were. The fifth starts a trip.
-- That doesn't cover what motion.stet's own tasks do, such as the clock's rate, which buttons submit that form, or a viewpoint that's passed along by way of the browser, a view's handler or a var in rules/. Those are only tested. Page tests compare a visitor who sits still with one who changes the view, taps the sky, zooms, walks to the far side, and uses the field guide, a lead and the logbook. Another changes the view during a trip.
+**Changing the viewpoint never changes the motion,** nor where a trip under way ends. Only the visitor's own use of a control for time does.
+
+- *Checked by the compiler:* Only the clock and a trip move the sky. Only the time controls start a trip, pause, or change the speed or direction. None of that code can read the viewpoint. The panel's buttons for a close pass or a logged day go through the time controls too, by submitting a form there.
+- *Proved:* Pausing, or changing the speed or direction, leaves the time and a trip's end as they were.
+- *Only tested:* The clock's rate, which buttons submit that form, and that the viewpoint doesn't reach the clock by a roundabout way, such as through the browser. The tests compare a visitor who sits still with one who keeps changing the view.
 
 **A moment is the same however she reached it.** The clock shows the half hour, and the sky is that of the time shown. Visits start at day 144, 00:00, the earliest moment, where a clock that's running backward pauses and faces forward again.
 
-It's proved that a sky that's on a half hour has exactly the places, trails and record of a clock that simply ran there, whatever moves it has made. Verdicts go by that record. It's only tested that the history is at hand whenever it's read, which would otherwise be a panic. So are the lanes that the camera fits, the clock's wording and the stop at the earliest moment.
+- *Proved:* On any half hour, the moons' places, trails and recorded angles are exactly those of a clock that simply ran there.
+- *Only tested:* The stop at the earliest moment, how the view is framed, and that the page never crashes for want of history that it has dropped.
 
 **Every trip ends paused,** whether it's by day, slider or close pass. It keeps the speed, the direction, the viewpoint, a half-made name and the round of leads, and rings no chimes. A long one says that it's traveling, and a newer one replaces it. "Go to day" takes a whole number from 144 to 2,000, or to the latest day reached, and a logbook entry offers its day if it's in that range. The slider spans day 144 to the latest day reached, or to 288.
 
-It's proved that just the days in that range are taken, at 00:00, that a trip replaces the destination, that a refused one leaves the time, the pause and the destination alone, and that arriving pauses the clock there. Setting out and arriving are proved to keep the speed and the direction. The rest is only tested, including reading what she types, and the task that carries a trip from one to the other.
+- *Proved:* The check on a day accepts just that range, and gives 00:00 of that day. A new trip replaces the old one, and a refused one changes neither the clock nor a trip under way. Arriving pauses the clock. Setting out and arriving keep the speed and the direction.
+- *Only tested:* That a trip ends on the day that she asked for. No proof follows her choice to that check, or a trip from setting out to arriving.
 
 **A jump to a close pass lands on one and skips none, and is the same from either moon.** A close pass is a half hour at which two moons are under 90° apart, as seen from the planet, and nearer than at any other within two days either way. A tie goes to the earlier. A jump looks 60 days ahead or back, and not before the earliest moment. Distances are true ones, to the nearest 1,000 km.
 
-That's proved of the half hour that a jump chooses, and so is that it's refused only if there's no pass in reach. It's also proved that the time shown counts as a pass exactly when it is one, and that the nearest approach is the least of every half hour's in the 144 days. Those claims share the formulas for distance and angle with the code, so the formulas are only tested, against a plain model of every pair. So are the rounding, the notices and the mark on the sky.
+- *Proved:* A jump chooses that half hour, and is refused only if there's no pass in reach. The time shown counts as a pass exactly when it is one. The nearest approach is the least distance at any half hour of the last 144 days.
+- *Only tested:* The formulas for distance and angle, which the proofs take on trust, and the rounding. The tests compare every pair with a plain model.
 
-**A relationship is credited only when the recorded angles bear it out.** The record has each moon's angle four times a day, for the 144 days up to the time shown. bond.stet says what has to be true of it:
+**A relationship is credited only when the recorded angles bear it out.** The record has each moon's angle four times a day, for the 144 days up to the time shown. It bears out:
 
-- In a *horseshoe*, the moons never draw level, and the gap between them both grows and shrinks by 270° or more.
-- In a *tadpole*, they never draw level, the partner keeps to the named side, and the gap both grows and shrinks by 10° or more.
-- In a *rhythm* of p:q, the two numbers differ, and q times the partner's angle less p times the home moon's never varies by a whole turn.
-- In each case, the record covers at least three laps, or three rounds of the rhythm.
+- a *horseshoe*, if the moons never draw level, and the gap between them both grows and shrinks by 270° or more;
+- a *tadpole*, if they never draw level, the partner keeps to the named side, and the gap both grows and shrinks by 10° or more;
+- a *rhythm* of p:q, if the two numbers differ, and q times the partner's angle less p times the home moon's never varies by a whole turn.
 
-These are proved:
+In each case, the record has to cover at least three laps, or three rounds of the rhythm.
 
-- The logbook takes a new pair exactly when that holds, and no record bears out two different names for what the partner is doing.
-- Each moon's measured angle is recorded as its own, adding a reading rewrites no earlier one, and a pair is judged by its own two moons' angles, the right way round.
-- A name is borne out from one moon exactly when its converse is from the other: 3:2 and 2:3, ahead and behind, or a horseshoe from both.
-- The page judges every proposal by the record that it took from the sky for that proposal, and answers with the logbook's verdict. It calls for erasing only after a yes.
-- A name is refused for want of laps only if the moons have done nothing to rule it out. The other reasons for a refusal are only tested.
-- The chart never shows a true name as slipping, or one that's refused for slipping or passing as held. Its line and its caption are only tested.
+- *Proved:* A new pair is logged exactly when the record bears its name out. The page judges by the sky's record at that moment, and by those two moons' own angles, the right way round.
+- *Proved:* No record bears out two names for what a partner is doing, and the two moons agree: 3:2 and 2:3, ahead and behind, or a horseshoe from both.
+- *Proved:* A name is refused for want of laps only if the moons have done nothing to rule it out. The chart's verdict, which sets its color, is "held" for a true name, and never for one that's refused for slipping or passing.
+- *Checked by the compiler:* Only the sky writes a record.
+- *Only tested:* Measuring the angles, the numbers above, turning the form's answers into a name, the other reasons for a refusal, and the chart's line and caption.
 
-The compiler checks that only the sky writes a record, that only `propose`, `erase` and `undo_erase` in discoveries.stet save anything, and that of those only `erase` calls for a new logbook. No claim sees into the browser's storage, so it's only tested that what `propose` saves is the logbook that it judged. Measuring the angles, the numbers in the first list, and turning the form's answers into a name are only tested too.
+**Rhythms are whole-number ratios in lowest terms.**
 
-**Rhythms are whole-number ratios in lowest terms.** It's proved that every ratio is in lowest terms, and that reducing one keeps its proportion. Its wording on the page is only tested.
+- *Proved:* Every ratio is in lowest terms, and reducing one keeps its proportion.
 
-**Each pair is logged once.** It's proved that no logbook holds a pair twice, from either of its moons, or pairs a moon with itself, and that none of a logbook's methods drops or rewrites an entry.
+**Each pair is logged once.**
 
-**The total and the leads cover all that there is to find.** It's proved that the survey lists exactly the pairs that a record bears out from either moon, once each, and that those left to find are the ones that aren't logged. The page surveys only the opening record. It's only tested that this has seventeen, and that later records have the same ones, by sampling 20,000 days. So is the tally.
+- *Proved:* No logbook holds a pair twice, from either of its moons, or pairs a moon with itself. Adding to a logbook never drops or rewrites an entry. The page erases only after a yes.
+- *Checked by the compiler:* Only logging, erasing and undoing save anything.
+- *Only tested:* That what's saved is that same logbook. So it isn't proved that an entry survives a reload, or another tab's save.
 
-**A round of leads offers each pair that's left once.** It's proved that a lead shows a pair that's left, isn't in view and hasn't been offered in this round, and that those of the moon where the round began come first. It's also proved that a new round begins just when this one has nothing more to offer, or the visitor moves to another moon other than by a lead. It's only tested that a run of leads therefore reaches every pair, that the page draws them from those that aren't logged, and that logging or opening the logbook leaves the round alone.
+**The total and the leads cover all that there is to find.**
 
-**A half-made name stays until either moon changes,** or the page is reloaded. It's proved that every change of viewpoint keeps the form's answers if both moons are the same, and blanks them otherwise. It's only tested that the form shows them, and that the logbook leaves them alone.
+- *Proved:* The total counts exactly the pairs that a record bears out, once each. Those left to find are the ones that aren't logged.
+- *Only tested:* That day 144's record, from which the page takes the total, has seventeen, and that later days have the same ones, by sampling 20,000 days.
 
-**Picking a pair brings "Name what you see" into sight,** if it's picked by a lead, the field guide, the logbook or a tap on the sky. The panel turns to Observe, and scrolls "Give me a lead" to its top, unless everything from there to the three kinds or the logged name already shows. The grids of moons don't scroll it. This is only tested.
+**A round of leads offers each pair that's left once.**
 
-**Each saved entry is checked on its own.** One is left out if it's malformed, names an unknown moon, pairs a moon with itself, has a ratio that's unreduced or 1:1, or isn't borne out. If the rest repeat a pair, the first is kept. The page says how many were left out until the next save, which keeps the old text under the key "logbook.replaced", if the browser has room. If a save is the first to meet the damage, the notice follows it. Text with no readable list is refused whole, the visitor is told, and the next save keeps it under "logbook.unread".
+- *Proved:* A lead shows a pair that's left, isn't in view and hasn't been offered in this round. Those of the moon where the round began come first. A new round begins just when this one has nothing more to offer, or she moves to another moon other than by a lead.
+- *Only tested:* That a run of leads reaches every pair, and that logging or opening the logbook leaves the round alone.
 
-It's proved that, of the entries that can be read, just each pair's first that's borne out is kept, with its order and its day, and that every other item in the list is counted. Reading the text into that list is only tested. So are the notices, and that the page judges by the opening record, which is the same on every visit.
+**A half-made name stays until either moon changes,** or the page is reloaded.
+
+- *Proved:* A change of viewpoint keeps the form's answers if both moons are the same, and blanks them otherwise.
+- *Only tested:* That opening the logbook leaves them alone.
+
+**Picking a pair brings "Name what you see" into sight,** if it's picked by a lead, the field guide, the logbook or a tap on the sky. The panel turns to Observe, and scrolls "Give me a lead" to its top, unless everything from there to the three kinds or the logged name already shows. The grids of moons don't scroll it. None of this is proved.
+
+**Each saved entry is checked on its own.** One is left out if it's malformed, names an unknown moon, pairs a moon with itself, has a ratio that's unreduced or 1:1, or isn't borne out by day 144's record. If the rest repeat a pair, the first is kept. The page says how many were left out until the next save, which keeps the old text under the key "logbook.replaced", if the browser has room. If a save is the first to meet the damage, the notice follows it. Text with no readable list is refused whole, the visitor is told, and the next save keeps it under "logbook.unread".
+
+- *Proved:* Of the entries that can be read, just each pair's first that's borne out is kept, with its order and its day. All the others are counted as left out.
+- *Only tested:* Which entries can be read.
 
 **Undoing an erasing never removes or changes an entry that was logged since, and an entry that comes back is exactly as it was.** The tab that erased offers "Undo erase" until she uses it, erases again, or reloads or leaves the page. The erased entries come back in their old order, as older than any that were logged since, in any tab. Those that had been left out as damaged don't. Nor does one whose pair she has logged again, from either moon, since each pair is logged once and the newer entry has to stay.
 
-It's proved that putting the two logbooks together gives exactly that list, with every name and day unchanged, and leaves no erased pair to be named again. It's only tested that the page puts together what it last erased and the newest saved logbook, and saves the result. So are the offer, the focus and the notices. The compiler checks that `undo_erase` can't work the clock or change the viewpoint.
+- *Proved:* Whatever is in the logbook when she undoes stays, unchanged, and is listed as newest. Every erased entry whose pair isn't there comes back, unchanged and in its order.
+- *Only tested:* That the page puts the right two logbooks together, the offer itself, and that pressing it leaves the clock and the viewpoint alone.
+- *Not always so:* The proof takes whatever is in the logbook to be newer, without knowing when it was logged. If two tabs both erase and then undo, the order can be wrong, and a pair's older entry can stay in place of its newer one. REVIEWS.md has both cases.
 
-The gravity, the views and the saving are only tested. The notes' pitches are tested, but no test hears them. The proofs are about calls that return, and those about the page's state rest on Stet's experimental model of a page.
+The chimes' pitches are tested, but no test hears them.
 
 ## What was decided
 
@@ -99,7 +117,7 @@ The gravity, the views and the saving are only tested. The notes' pitches are te
 
 ## The code
 
-In site/src, rules/ has the gravity, the trips, the close passes, the camera, the judging, the leads and the logbook, with no vars or views. state/ holds the running sky, the saved logbook and the viewpoint, which carries the round of leads and the half-made name. draw/ paints the canvas, and views/ has the markup. time_controls.stet stands outside views/, so that it can't read the viewpoint.
+In site/src, rules/ has the gravity, the trips, the close passes, the camera, the judging, the leads and the logbook, with no vars or views. state/ holds the running sky, the saved logbook and the viewpoint, which carries the round of leads and the half-made name. draw/ paints the canvas, and views/ has the markup. time_controls.stet stands outside views/, so that it can't read the viewpoint. What the compiler checks is set out in app.stet and package.stet, and rules/bond.stet defines the relationships.
 
 Gravity only ever runs forward. rules/almanac.stet keeps what it has worked out in chapters of eight days, about 25 MB for 2,000 days. It drops those that are over 2,000 days from the time shown, and keeps just enough to work them out again. A first trip to day 2,000 takes about a second on a desktop, spread over frames, and the days before it then take one frame to reach.
 
