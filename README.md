@@ -35,7 +35,7 @@ Each rule says what's proved of it, or checked by the compiler. **The rest is on
 
 **A jump to a close pass lands on one and skips none, and is the same from either moon.** A close pass is a half hour at which two moons are under 90° apart, as seen from the planet, and nearer than at any other within two days either way. A tie goes to the earlier. A jump looks 60 days ahead or back, and not before the earliest moment. Distances are true ones, to the nearest 1,000 km.
 
-- *Proved:* A jump chooses that half hour, and is refused only if there's no pass in reach. The time shown counts as a pass exactly when it is one. The nearest approach is the least distance at any half hour of the last 144 days.
+- *Proved:* A jump chooses the first pass in its direction, the same from either moon, and is refused only if there's none in reach. The time shown counts as a pass exactly when it is one. The nearest approach is the least distance at any half hour of the last 144 days.
 - *Only tested:* The formulas for distance and angle, which the proofs take on trust, and the rounding. The tests compare every pair with a plain model.
 
 **A relationship is credited only when the recorded angles bear it out.** The record has each moon's angle four times a day, for the 144 days up to the time shown. It bears out:
