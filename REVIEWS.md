@@ -36,3 +36,39 @@ All but the first were on the built page, in Chromium.
 - Fifteen odd texts in "Go to day", dragging the slider as the clock runs, a pinch from one point, 1,200 random presses, and the outline at day 155, 08:30, on a desktop and a phone.
 
 I didn't listen to the chimes, or try another browser.
+
+## 2027-01-08, a second look, at d1753ee
+
+The code hasn't changed since the review above, so its two bugs are still open.
+
+### Bugs
+
+Both are about what can be read. I found no wrong verdict, lost entry or crash. Start paused at day 144.
+
+1. **At some close passes, the moons' names are printed over each other, or over "behind".**
+   - *Input:* At 390 by 844, stand on Polka, watch Conga, and press "Next close pass". At 1280 by 840, do the same from Galop, watching Tango. Or stand on Samba, watch Tango, and press it twice.
+   - *Right answer:* Both names and "behind" can be read. The ticket says of those words, at a close pass, "Keep those easy to read."
+   - *What it did:* At day 149, 00:00, "Conga" covers "Polka". At day 146, 13:30, "Tango" covers "behind". At day 151, 00:00, the names read "SamTango", and on the phone "SaTango". Of 260 passes in the Turning view, the first two of each pair from each moon, the names overlapped each other, "behind" or "ahead" in 21 on the phone and 8 on the desktop. Jig and Reel's, which the ticket's case uses, were clear.
+2. **In a high-contrast theme, the chosen moons' names all but vanish from the panel.**
+   - *Input:* Turn on forced colors, as Windows' contrast themes do. I used Chromium's emulation. Stand on Pavane, and watch Minuet.
+   - *Right answer:* The two chosen buttons can be read, like the other moons'. A visitor turns that theme on in order to read.
+   - *What it did:* "Pavane" and "Minuet" are white on a pale tint in the light theme, and black on a dark tint in the dark one.
+
+### For the owner to decide
+
+- **In the Turning view, zooming in loses the moons.** Stand on Jig, watch Reel, go to the next close pass, and press "Zoom in" once. The planet fills the sky, and both moons and the mark are off it. The sky can't be dragged, so zooming doesn't help with bug 1 there either. Should it zoom toward her moon?
+- **Running backward, a moon that's coming nearer is "retreating".** On Jig's surface, run back from day 165. Reel grows, and goes from 377,000 to 352,000 km, "and retreating". That follows from README.md, but reads as a mistake.
+- **A short phone leaves little sky.** At 360 by 560, it's 117 pixels high, and in the Surface view the distance is printed over the partner's name and the visitor. At 667 by 375, from Waltz watching Pavane, the caption covers a good part of the orbits, and the zoom buttons cover Pavane at their first pass.
+
+### What I tried, and found sound
+
+All on the built page, in Chromium. The long runs had their frames speeded up and their painting stubbed out.
+
+- Every wrong name that the form can make, and a right one where there is one, for every pair from both moons, on day 1,777. Of those 11,042, just the seventeen were credited, from either moon, as their periods and places predict.
+- A trip to every day from 144 to 2,000. After running on to day 12,000, so that history had been dropped, 150 trips back gave the same sky, chart and numbers, as did running backward from day 5,000 to 144. The script's heap was 13 MB at day 30,000.
+- A round of leads from each of the twelve moons, which reached all seventeen.
+- The notes that the chimes start, forward and backward, and that there are none when she presses "Play" during a trip.
+- The slider past its old end, by keys, and after an interrupted touch. Dragging off the sky, and 24-pixel text.
+- Coming Back after another tab has logged, clearing the storage from another tab, and the copies that are kept of damaged text, through an erasing and its undoing.
+
+I didn't listen to the chimes, or try another browser or a real phone.
