@@ -178,3 +178,19 @@ test "after a failed save, erasing spares another tab's entry that it couldn't b
   expect listed(tab) == "Polka makes 3 laps to Bolero's 2.|Day 144"
   expect tab.stored(:local, "logbook") == logbook_of([samba])
 }
+
+test "a logbook that an earlier version saved keeps its order through an erasing and its undoing" {
+  tab = open_page()
+  horseshoe = `{"relationship":{"home":"jig","partner":"reel","bond":"horseshoe"},"day":500}`
+  reload_with(tab, logbook_of([horseshoe, rhythm("minuet", 5, 3, "pavane", 144)]))
+  tab.click("Pause")
+  expect tally_and_notice(tab) == ("2 of 17", "")
+  erase(tab)
+  tab.click("Observe")
+  log_rhythm(tab, "Polka", 3, "Bolero", 2)
+  click_each(tab, [css(".tally"), "Undo erase"])
+  tab.reload()
+  expect listed(tab)
+    == "Polka makes 3 laps to Bolero's 2.|Day 144|Minuet makes 5 laps to Pavane's 3.|Day 144|"
+      + "Reel trades lanes with Jig each time that they meet.|Day 500"
+}

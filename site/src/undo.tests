@@ -147,3 +147,45 @@ test "two tabs that have both erased can each undo their own erasing" {
   first.click("Undo erase")
   expect listed(second) == "{samba}|Day 144|{horseshoe}|Day 144"
 }
+
+fn undo_in_both(a: BrowserTab, b: BrowserTab, is_a_first: Bool) {
+  for tab in if is_a_first { [a, b] } else { [b, a] } { tab.click("Undo erase") }
+}
+
+test "whichever tab undoes first, a pair keeps the entry that was logged later" {
+  set_time_limit(120s)
+  (a, b) = (open_paused(), open_paused())
+  go_to_day(a, 500)
+  log_horseshoe(a)
+  erase(a)
+  go_to_day(b, 200)
+  click_each(b, ["Stand on Reel", "Watch Jig", "Horseshoe", "Log it"])
+  erase(b)
+  undo_in_both(a, b, each(true, false))
+  later = "Jig trades lanes with Reel each time that they meet.|Day 200"
+  for tab in [a, b] {
+    expect listed(tab) == later and text_of(tab, ".tally") == "1 of 17"
+  }
+
+  a.reload()
+  expect listed(a) == later and text_of(a, ".tally") == "1 of 17"
+}
+
+test "whichever tab undoes first, the entries are in the order of logging" {
+  set_time_limit(120s)
+  (a, b) = (open_paused(), open_paused())
+  go_to_day(a, 500)
+  log_horseshoe(a)
+  erase(a)
+  go_to_day(b, 200)
+  log_rhythm(b, "Samba", 2, "Pavane", 1)
+  erase(b)
+  go_to_day(b, 150)
+  b.click("Observe")
+  log_rhythm(b, "Polka", 3, "Bolero", 2)
+  b.click(css(".tally"))
+  undo_in_both(a, b, each(true, false))
+  for tab in [a, b] {
+    expect listed(tab) == "{polka}|Day 150|{samba}|Day 200|{horseshoe}|Day 500"
+  }
+}
