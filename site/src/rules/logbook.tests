@@ -169,3 +169,57 @@ test "restoring an empty logbook changes nothing" {
   book.restore(Logbook())
   expect book == newer
 }
+
+// Two of these are the same pair.
+const names: List<Relationship> = [
+  galop_leads,
+  bolero_trails,
+  Relationship { home: :jig, partner: :reel, bond: :horseshoe },
+  Relationship { home: :pavane, partner: :samba, bond: :rhythm(Ratio(2, 1)) },
+]
+
+type Name = Int where 0 <= it < 4
+type Tab = a | b | c
+type Step = log(Name) | erase(Tab) | undo(Tab)
+
+// The model numbers each entry as she logs it.
+data Numbered { number: Int, relationship: Relationship, day: Int }
+
+fn latest_of_each_pair(entries: [Numbered]) -> List<Numbered> {
+  entries.sorted_by(entry => entry.number).filter(entry => not entries.any(other => {
+    other.number > entry.number
+      and other.relationship.joins(entry.relationship.home, entry.relationship.partner)
+  }))
+}
+
+test "however tabs log, erase and undo, each pair's latest entry stays, in the order of logging" (
+  steps: [Step; 40],
+) {
+  set_time_limit(120s)
+  record = Sky().record
+  var saved = json.encode(Logbook()), erased: List<Logbook?> = [none, none, none]
+  var model = List<Numbered>(), model_erased: List<List<Numbered>> = [[], [], []]
+  for number, step in steps {
+    var book = from_saved(saved, record)?.book else panic("the logbook can't be read")
+    match step {
+      :log(name) => {
+        (relationship, day) = (names[name], 144 + number * 37 % 101)
+        if book.propose(relationship, record, day) is :credited {
+          model.push(Numbered { number, relationship, day })
+        }
+      }
+      :erase(tab) => {
+        erased[Int(tab)] = replace(edit book, Logbook())
+        model_erased[Int(tab)] = replace(edit model, [])
+      }
+      :undo(tab) => {
+        book.restore(erased[Int(tab)].take() else continue)
+        model = latest_of_each_pair(model + model_erased[Int(tab)])
+      }
+    }
+
+    expect book.entries.map(entry => (entry.relationship, entry.day))
+      == model.map(entry => (entry.relationship, entry.day))
+    saved = json.encode(book)
+  }
+}
