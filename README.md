@@ -58,7 +58,7 @@ In each case, the record has to cover at least three laps, or three rounds of th
 
 **Each pair is logged once.**
 
-- *Proved:* No logbook holds a pair twice, from either of its moons, or pairs a moon with itself. Adding to a logbook never drops or rewrites an entry. The page erases only after a yes.
+- *Proved:* No logbook holds a pair twice, from either of its moons, or pairs a moon with itself. Logging puts its entry after all the others, and never drops, moves or rewrites one. The page erases only after a yes.
 - *Checked by the compiler:* Only logging, erasing and undoing save anything.
 - *Only tested:* That what's saved is that same logbook. So it isn't proved that an entry survives a reload, or another tab's save.
 
@@ -84,11 +84,12 @@ In each case, the record has to cover at least three laps, or three rounds of th
 - *Proved:* Of the entries that can be read, just each pair's first that's borne out is kept, with its order and its day. All the others are counted as left out.
 - *Only tested:* Which entries can be read.
 
-**Undoing an erasing never removes or changes an entry that was logged since, and an entry that comes back is exactly as it was.** The tab that erased offers "Undo erase" until she uses it, erases again, or reloads or leaves the page. The erased entries come back in their old order, as older than any that were logged since, in any tab. Those that had been left out as damaged don't. Nor does one whose pair she has logged again, from either moon, since each pair is logged once and the newer entry has to stay.
+**Undoing an erasing never removes or changes an entry that was logged since, and an entry that comes back is exactly as it was.** The tab that erased offers "Undo erase" until she uses it, erases again, or reloads or leaves the page. Whichever tab undoes first, the logbook lists its entries in the order that she logged them, whatever day the sky showed. Entries that had been left out as damaged don't come back. If a pair has two entries, from either moon, the later one stays. So an undo can replace an older entry that another tab has brought back.
 
-- *Proved:* Whatever is in the logbook when she undoes stays, unchanged, and is listed as newest. Every erased entry whose pair isn't there comes back, unchanged and in its order.
-- *Only tested:* That the page puts the right two logbooks together, the offer itself, and that pressing it leaves the clock and the viewpoint alone.
-- *Not always so:* The proof takes whatever is in the logbook to be newer, without knowing when it was logged. If two tabs both erase and then undo, the order can be wrong, and a pair's older entry can stay in place of its newer one. REVIEWS.md has both cases.
+To tell which is later, erasings are numbered, and an entry keeps the number of the first that took it. One that has never been erased is later than all that have.
+
+- *Proved:* An erasing hands over every entry in its order, with its name and its day, and gets a higher number than the logbook's last. An undo keeps just each pair's later entry, unchanged, and lists them by those numbers, with any that tie in their old order. It never removes an entry that has never been erased, or that was first erased after all those that come back.
+- *Only tested:* That those numbers give the order of logging, across tabs and saves, by comparing random runs of three tabs with a model. Also that the page puts the right two logbooks together, the offer itself, and that pressing it leaves the clock and the viewpoint alone.
 
 The chimes' pitches are tested, but no test hears them.
 
@@ -111,6 +112,7 @@ The chimes' pitches are tested, but no test hears them.
 - On an upright phone, the lane switch and the zoom buttons are at the top of the sky, since "behind" and "ahead" are always in its lower half. On any small screen, "Run backward" shows only its icon.
 - The outline that marks a close pass breaks off round the two moons' names, "behind" and "ahead".
 - Each tab can undo its own latest erasing, even if another tab has erased since.
+- An erasing's number is the device's time, or one more than the last if that's higher. So the order outlasts a clock that's set back, or storage that's cleared between two tabs' erasings, though not both at once. A tab that still has an older version of the page saves no numbers, so all that it saves counts as never erased.
 - Once a save has failed, a tab doesn't save over what another has saved meanwhile. That goes for erasing too, since it couldn't bring those entries back. The page says that the change wasn't saved.
 - Below four frames a second the days may pass more slowly, but each moon is in the same place on a given day.
 - Moons are drawn far larger than life, and from the surface the rings are tipped a little. A shared lane is drawn about four times as wide, unless you switch that off.

@@ -23,6 +23,6 @@ limits site
   // A relationship is credited only by the recorded angles, so only the sky writes a record, and
   // only one file keeps a logbook.
   only site/src/rules/sky may use site/src/rules/record.Record.new, site/src/rules/record.Record.add
-  only site/src/state/discoveries may use Storage, site/src/rules/logbook.Logbook.new, site/src/rules/logbook.Logbook.propose, site/src/rules/logbook.Logbook.restore, site/src/rules/logbook.from_saved
+  only site/src/state/discoveries may use Storage, site/src/rules/logbook.Logbook.new, site/src/rules/logbook.Logbook.propose, site/src/rules/logbook.Logbook.erase, site/src/rules/logbook.Logbook.restore, site/src/rules/logbook.from_saved
 
 ui site/

@@ -1,6 +1,8 @@
 import test_tabs { BrowserTab, css, becomes_true, open_blank_tab }
 import ./rules/moons { Moon }
 
+const digits = ascii_set("0123456789")
+
 // Four frames a second keep a long wait quick. The window leaves the sky 896 pixels by 748.
 pub fn open_page(browser: Str = "tab") -> BrowserTab {
   tab = open_blank_tab(browser: browser)
@@ -40,6 +42,18 @@ pub fn listed(tab: BrowserTab) -> Text {
 
 pub fn erase(tab: BrowserTab) {
   click_each(tab, [css(".tally"), "Start a new logbook", "Erase"])
+}
+
+// The saved logbook, less the numbers of its erasings, which depend on the time.
+pub fn saved_entries(tab: BrowserTab) -> Text {
+  var saved = tab.stored(:local, "logbook") else panic("nothing is saved")
+  for field in [`,"first_erased":`, `,"last_erased":`] {
+    while saved.cut_text(field) is (before, some(after)) {
+      saved = "{before}{after[after.skip(0, digits)..]}"
+    }
+  }
+
+  saved
 }
 
 pub fn clock(tab: BrowserTab) -> Text { text_of(tab, ".day") }

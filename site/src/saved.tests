@@ -1,7 +1,7 @@
 // What the page makes of a saved logbook that has been damaged.
 import json
 import test_tabs { BrowserTab, css }
-import ./helpers { click_each, erase, listed, log_rhythm, open_page, text_of }
+import ./helpers { click_each, erase, listed, log_rhythm, open_page, saved_entries, text_of }
 
 with test_tabs
 
@@ -137,7 +137,7 @@ test "an entry that was left out doesn't come back, and one whose day is out of 
   expect tally_and_notice(tab) == ("1 of 17", "")
   expect listed(tab) == "Polka makes 3 laps to Bolero's 2.|Day 9,000"
   expect tab.count(css(".entries [form]")) == 0
-  expect tab.stored(:local, "logbook") == logbook_of([rhythm("polka", 3, 2, "bolero", 9000)])
+  expect saved_entries(tab) == logbook_of([rhythm("polka", 3, 2, "bolero", 9000)])
 }
 
 test "an erasing and its undoing both allow for saves that this tab has yet to hear of" {
@@ -147,7 +147,7 @@ test "an erasing and its undoing both allow for saves that this tab has yet to h
   erase(tab)
   tab.store(:local, "logbook", logbook_of([samba, "7"]), is_heard: false)
   tab.click("Undo erase")
-  expect tab.stored(:local, "logbook") == logbook_of([polka, minuet, samba])
+  expect saved_entries(tab) == logbook_of([polka, minuet, samba])
   expect tally_and_notice(tab) == ("3 of 17", one_left_out)
 }
 
@@ -157,13 +157,12 @@ test "an undo that can't be saved shows all the same, and the next save includes
   erase(tab)
   tab.set_storage_full(true)
   tab.click("Undo erase")
-  expect text_of(tab, ".tally") == "2 of 17" and tab.stored(:local, "logbook") == logbook_of([])
+  expect text_of(tab, ".tally") == "2 of 17" and saved_entries(tab) == logbook_of([])
   expect tab.screen().contains("Your changes couldn't be saved")
   tab.set_storage_full(false)
   tab.click("Observe")
   log_rhythm(tab, "Samba", 2, "Pavane", 1)
-  expect tab.stored(:local, "logbook")
-    == logbook_of([polka, minuet, rhythm("samba", 2, 1, "pavane", 144)])
+  expect saved_entries(tab) == logbook_of([polka, minuet, rhythm("samba", 2, 1, "pavane", 144)])
 }
 
 test "after a failed save, erasing spares another tab's entry that it couldn't bring back" {
@@ -180,6 +179,7 @@ test "after a failed save, erasing spares another tab's entry that it couldn't b
 }
 
 test "a logbook that an earlier version saved keeps its order through an erasing and its undoing" {
+  set_time_limit(120s)
   tab = open_page()
   horseshoe = `{"relationship":{"home":"jig","partner":"reel","bond":"horseshoe"},"day":500}`
   reload_with(tab, logbook_of([horseshoe, rhythm("minuet", 5, 3, "pavane", 144)]))

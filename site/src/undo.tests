@@ -1,7 +1,8 @@
 // Taking back "Start a new logbook".
 import test_tabs { BrowserTab, css, wait }
 import ./helpers {
-  chosen, click_each, clock, erase, go_to_day, listed, log_rhythm, open_paused, text_of,
+  chosen, click_each, clock, erase, go_to_day, listed, log_rhythm, open_paused, saved_entries,
+  text_of,
 }
 
 with test_tabs
@@ -43,7 +44,7 @@ test "undoing brings back each entry as it was, and leaves the clock and the vie
   expect clock(tab) == "Day 150, 00:00" and tab.is_visible("Play") and chosen(tab) == "Bolero|Polka"
   tab.reload()
   expect listed(tab) == "{polka}|Day 150|{horseshoe}|Day 500"
-  expect tab.stored(:local, "logbook") == saved
+  expect saved_entries(tab) == saved
 }
 
 test "what was logged since stays as the newest, and the ticks and the leads follow" {

@@ -6,11 +6,17 @@ import ./record { Record }
 import ./survey { Relationship }
 import ./verdict { Doubt }
 
-pub data Entry { relationship: Relationship, day: Int }
+// `first_erased` is the number of the first erasing that took the entry, if any has.
+pub data Entry { relationship: Relationship, day: Int, first_erased: Int? = none }
+
+// An erasing takes every entry, so whatever it doesn't take was logged later than all that it does.
+// Entries that tie here stay together, in the order of their logbook.
+fn Entry.recency(self) -> Int { @first_erased else Int.max_value() }
 
 // Other files can't write `entries`, so an entry comes in by `propose` or `from_saved`, or from
 // another logbook by `restore`.
-pub type Logbook { pub readonly entries: List<Entry> }
+// `last_erased` is the number of the latest erasing, in any tab.
+pub type Logbook { pub readonly entries: List<Entry>, last_erased: Int? = none }
   // Each pair is logged once, whichever of its moons it was seen from.
   // allow(slow-guard): twelve moons make only 66 pairs.
   claim every later in 0..@entries.size {
@@ -20,12 +26,8 @@ pub type Logbook { pub readonly entries: List<Entry> }
   // can say anything.
   // allow(slow-guard): as above.
   claim every entry in @entries { is_possible(entry.relationship) }
-  // No method drops or rewrites an entry, even one that's added later.
-  claim every method {
-    every entry in old @entries { @entries.has(entry) }
-  }
-  // Nor does any move one, except that `restore` puts older entries before them all.
-  claim every method except [restore] {
+  // No other method drops, rewrites or moves an entry, even one that's added later.
+  claim every method except [erase, restore] {
     every at, entry in old @entries { @entries.get(at) == entry }
   }
 
@@ -46,6 +48,9 @@ pub fn Logbook.new() -> Logbook { Logbook { entries: [] } }
 
 // Each entry stays as text at first, so that damage to one can't spoil another.
 data SavedList is Json { entries: List<json.RawJson> }
+
+// If this is damaged it's passed over, and the next erasing is numbered by the clock alone.
+data SavedErasing is Json { last_erased: Size }
 
 // Reads each entry as a logbook of its own, and gives none for one that no logbook can hold.
 fn entries_in(text: Str) -> List<Entry?>? {
@@ -75,7 +80,7 @@ pub fn from_saved(text: Str, record: Record) -> Salvage? {
   }
 
   written = try entries_in(text)
-  var book = Logbook { entries: [] }
+  var book = Logbook { entries: [], last_erased: json.try_decode<SavedErasing>(text)?.last_erased }
   for at, item in written {
     invariant book.entries == range_list(0, at).flat_map(done => kept_at(written, done, record))
     invariant every entry: Entry {
@@ -140,28 +145,75 @@ fn Logbook.admit(edit self, entry: Entry, record: Record) -> Outcome {
   :credited
 }
 
-// Brings back the entries of an erased logbook, as older than those that were logged since. If a
-// pair has been logged again, its newer entry stands.
-pub fn Logbook.restore(edit self, erased: Logbook) {
-  spec since = old @entries
-  claim @entries
-    == erased.entries.filter(entry => every newer in since { not is_same_pair(newer, entry) })
-      + since
+// Empties the logbook, and returns what `restore` needs to undo that. An erasing is numbered by the
+// device's time, so that it follows the others even if what was saved has been lost. But it always
+// comes after the last one, since that clock can stand still or be set back.
+pub fn Logbook.erase(edit self, now_ms: Int) -> Logbook {
+  claim @entries.is_empty()
+  claim @last_erased is some(number)
+    and number >= now_ms
+    and number > (old @last_erased else 0)
+    and result.last_erased == number
 
-  // What was logged since is still the newest, unchanged and in its order.
-  claim @entries.size >= since.size and @entries[@entries.size - since.size..] == since
-
-  // No entry is made up or altered, and she has no erased pair to name again.
-  claim every entry in @entries { since.has(entry) or erased.entries.has(entry) }
-  claim every lost in erased.entries {
-    any entry in @entries { is_same_pair(entry, lost) }
+  // Each entry is handed over in its place, with its name, its day and its first erasing.
+  claim result.entries.size == old @entries.size and every at, entry in old @entries {
+    result.entries[at] == Entry {
+      ..entry,
+      first_erased: if entry.first_erased is none { @last_erased } else { entry.first_erased },
+    }
   }
 
-  returning = erased.entries.filter(entry => {
-    @entry_for(entry.relationship.home, entry.relationship.partner) is none
+  number = max(now_ms, (@last_erased else 0) + 1)
+  entries = @entries.map(entry => Entry { ..entry, first_erased: entry.first_erased else number })
+  @entries.clear()
+  @last_erased = number
+  Logbook { entries, last_erased: number }
+}
+
+// Brings back the entries of an erased logbook, among those that were logged since and any older
+// ones that another tab has brought back. Where both have a pair, its later entry stands.
+pub fn Logbook.restore(edit self, erased: Logbook) {
+  spec present = old @entries
+  spec stay = present.filter(entry => every lost in erased.entries {
+    not is_same_pair(lost, entry) or lost.recency() <= entry.recency()
   })
 
-  @entries = returning + @entries
+  spec come_back = erased.entries.filter(lost => every entry in present {
+    not is_same_pair(entry, lost) or entry.recency() < lost.recency()
+  })
+
+  // Just those are listed, from the earliest to the latest, and any that tie keep their order.
+  claim every at in 1..@entries.size { @entries[at - 1].recency() <= @entries[at].recency() }
+  claim keeps_ties(@entries, come_back + stay, (a, b) => a.recency() < b.recency())
+
+  // What was logged since is never removed or changed, even if it has been erased and come back.
+  claim every entry in present {
+    @entries.has(entry)
+      or entry.first_erased is some(number)
+        and any lost in erased.entries { lost.recency() > number }
+  }
+
+  // No entry is made up or altered, and she has no pair to name again.
+  claim every entry in @entries { present.has(entry) or erased.entries.has(entry) }
+  claim every known in present + erased.entries {
+    any entry in @entries { is_same_pair(entry, known) }
+  }
+
+  returning = erased.entries.filter(lost => {
+    @entries.all(entry => not is_same_pair(entry, lost) or entry.recency() < lost.recency())
+  })
+
+  staying = @entries.filter(entry => not returning.any(lost => is_same_pair(entry, lost)))
+  prove identical(returning, come_back)
+  prove identical(staying, stay)
+  spec joined = returning + staying
+  prove every later in 0..joined.size {
+    every earlier in 0..later { not is_same_pair(joined[earlier], joined[later]) }
+  }
+
+  @entries = (returning + staying).sorted_by(entry => entry.recency())
+  proof permutation_all_pairs(joined, @entries, (a, b) => not is_same_pair(a, b))
+  if erased.last_erased is some(number) { @last_erased = max(@last_erased else 0, number) }
 }
 
 // Those of `known` that aren't logged yet.

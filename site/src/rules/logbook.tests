@@ -180,7 +180,10 @@ const names: List<Relationship> = [
 
 type Name = Int where 0 <= it < 4
 type Tab = a | b | c
-type Step = log(Name) | erase(Tab) | undo(Tab)
+type Step = log(Name) | erase(Tab) | undo(Tab) | mishap
+
+// The order has to outlast either of these, though it can't outlast both.
+type Mishap = clock_set_back | storage_cleared
 
 // The model numbers each entry as she logs it.
 data Numbered { number: Int, relationship: Relationship, day: Int }
@@ -194,13 +197,16 @@ fn latest_of_each_pair(entries: [Numbered]) -> List<Numbered> {
 
 test "however tabs log, erase and undo, each pair's latest entry stays, in the order of logging" (
   steps: [Step; 40],
+  mishap: Mishap,
 ) {
   set_time_limit(120s)
   record = Sky().record
   var saved = json.encode(Logbook()), erased: List<Logbook?> = [none, none, none]
   var model = List<Numbered>(), model_erased: List<List<Numbered>> = [[], [], []]
+  var now_ms = 1_800_000_000_000
   for number, step in steps {
     var book = from_saved(saved, record)?.book else panic("the logbook can't be read")
+    if mishap == :storage_cleared { now_ms += 1 }
     match step {
       :log(name) => {
         (relationship, day) = (names[name], 144 + number * 37 % 101)
@@ -209,17 +215,29 @@ test "however tabs log, erase and undo, each pair's latest entry stays, in the o
         }
       }
       :erase(tab) => {
-        erased[Int(tab)] = replace(edit book, Logbook())
+        erased[Int(tab)] = book.erase(now_ms)
         model_erased[Int(tab)] = replace(edit model, [])
       }
       :undo(tab) => {
         book.restore(erased[Int(tab)].take() else continue)
         model = latest_of_each_pair(model + model_erased[Int(tab)])
       }
+      :mishap if mishap == :clock_set_back => now_ms -= 3_600_000
+      :mishap => (book, model) = (Logbook(), [])
     }
 
     expect book.entries.map(entry => (entry.relationship, entry.day))
       == model.map(entry => (entry.relationship, entry.day))
     saved = json.encode(book)
   }
+}
+
+test "a damaged number of the last erasing costs no entry, and doesn't stop the next erasing" {
+  damage = each(`"x"`, "-1", "1e999", "9223372036854775807", "null")
+  sound = saved_entry("bolero", "polka", 3, 2)
+  saved = saved_list([sound]).replace("]}", `],"last_erased":` + damage + "}")
+  salvage = from_saved(saved, Sky().record) else panic("the list can't be read")
+  expect json.encode(salvage.book) == saved_list([sound]) and salvage.left_out == 0
+  var book = salvage.book
+  expect book.erase(1000).entries.map(entry => entry.first_erased) == [1000]
 }

@@ -46,8 +46,10 @@ task end_offer_on_leaving {
 }
 
 pub fn erase() {
+  now_ms = Clock.now().ms()
+
   // This includes anything that another tab has logged, and this one has yet to hear of.
-  @erased = @saved.change(latest => replace(edit latest, Logbook()))
+  @erased = @saved.change(latest => latest.erase(now_ms))
   @left_out = count_left_out()
 }
 
