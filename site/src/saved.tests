@@ -194,3 +194,17 @@ test "a logbook that an earlier version saved keeps its order through an erasing
     == "Polka makes 3 laps to Bolero's 2.|Day 144|Minuet makes 5 laps to Pavane's 3.|Day 144|"
       + "Reel trades lanes with Jig each time that they meet.|Day 500"
 }
+
+test "an entry from before day 144 is left out and doesn't use up its pair, and a late one is kept" {
+  tab = open_page()
+  reload_with(tab, logbook_of([
+    `{"relationship":{"home":"jig","partner":"reel","bond":"horseshoe"},"day":-5}`,
+    `{"relationship":{"home":"reel","partner":"jig","bond":"horseshoe"},"day":144}`,
+    rhythm("minuet", 5, 3, "pavane", 143),
+    rhythm("polka", 3, 2, "bolero", 9000),
+  ]))
+  expect tally_and_notice(tab) == ("2 of 17", "2 saved entries were left out of your logbook.")
+  expect listed(tab)
+    == "Polka makes 3 laps to Bolero's 2.|Day 9,000|"
+      + "Jig trades lanes with Reel each time that they meet.|Day 144"
+}
