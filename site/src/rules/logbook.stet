@@ -74,6 +74,11 @@ pub fn from_saved(text: Str, record: Record) -> Salvage? {
     salvage.book.entries == range_list(0, written.size).flat_map(at => kept_at(written, at, record))
   }
 
+  // Every entry has a day that she could have been at.
+  claim if result is some(salvage) {
+    every entry in salvage.book.entries { entry.day >= 144 }
+  }
+
   // Nothing goes uncounted.
   claim if saved is some(written) and result is some(salvage) {
     salvage.book.entries.size + salvage.left_out == written.size

@@ -241,3 +241,12 @@ test "a damaged number of the last erasing costs no entry, and doesn't stop the 
   var book = salvage.book
   expect book.erase(1000).entries.map(entry => entry.first_erased) == [1000]
 }
+
+test "a sound saved entry is kept just if its day is 144 or later" (days_after_first: Int) {
+  set_time_limit(120s)
+  day = days_after_first.checked_add(144) else Int.max_value()
+  saved = saved_list([saved_entry("bolero", "polka", 3, 2).replace("150", "{day}")])
+  salvage = from_saved(saved, Sky().record) else panic("the list can't be read")
+  expect (salvage.book.entries.map(entry => entry.day), salvage.left_out)
+    == if days_after_first >= 0 { ([day], 0) } else { ([], 1) }
+}
