@@ -79,9 +79,9 @@ In each case, the record has to cover at least three laps, or three rounds of th
 
 **Picking a pair brings "Name what you see" into sight,** if it's picked by a lead, the field guide, the logbook or a tap on the sky. The panel turns to Observe, and scrolls "Give me a lead" to its top, unless everything from there to the three kinds or the logged name already shows. The grids of moons don't scroll it. None of this is proved.
 
-**Each saved entry is checked on its own.** One is left out if it's malformed, names an unknown moon, pairs a moon with itself, has a ratio that's unreduced or 1:1, or isn't borne out by day 144's record. If the rest repeat a pair, the first is kept. The page says how many were left out until the next save, which keeps the old text under the key "logbook.replaced", if the browser has room. If a save is the first to meet the damage, the notice follows it. Text with no readable list is refused whole, the visitor is told, and the next save keeps it under "logbook.unread".
+**Each saved entry is checked on its own.** One is left out if it's malformed, names an unknown moon, pairs a moon with itself, has a ratio that's unreduced or 1:1, is from before day 144, or isn't borne out by day 144's record. If the rest repeat a pair, the first is kept. The page says how many were left out until the next save, which keeps the old text under the key "logbook.replaced", if the browser has room. If a save is the first to meet the damage, the notice follows it. Text with no readable list is refused whole, the visitor is told, and the next save keeps it under "logbook.unread".
 
-- *Proved:* Of the entries that can be read, just each pair's first that's borne out is kept, with its order and its day. All the others are counted as left out.
+- *Proved:* Of the entries that can be read, just each pair's first that's borne out is kept, with its order and its day. All the others are counted as left out. None that's kept is from before day 144.
 - *Only tested:* Which entries can be read.
 
 **Undoing an erasing never removes or changes an entry that was logged since, and an entry that comes back is exactly as it was.** The tab that erased offers "Undo erase" until she uses it, erases again, or reloads or leaves the page. Whichever tab undoes first, the logbook lists its entries in the order that she logged them, whatever day the sky showed. Entries that had been left out as damaged don't come back. If a pair has two entries, from either moon, the later one stays. So an undo can replace an older entry that another tab has brought back.

@@ -185,7 +185,6 @@ test "an entry whose day is out of range is kept, and offers no trip until that 
   tab = open_paused()
   for (logged_on, offer) in [
     (9000, ""),
-    (143, ""),
     (Int.max_value(), ""),
     (144, "Go to day 144"),
     (2000, "Go to day 2,000"),

@@ -3,6 +3,7 @@ import json { Json }
 import ./bond { bears_out }
 import ./moons { Moon }
 import ./record { Record }
+import ./sky { earliest_day }
 import ./survey { Relationship }
 import ./verdict { Doubt }
 
@@ -26,6 +27,9 @@ pub type Logbook { pub readonly entries: List<Entry>, last_erased: Int? = none }
   // can say anything.
   // allow(slow-guard): as above.
   claim every entry in @entries { is_possible(entry.relationship) }
+  // No entry is from before the earliest moment. There's no latest, since the clock runs on.
+  // allow(slow-guard): as above.
+  claim every entry in @entries { entry.day >= earliest_day }
   // No other method drops, rewrites or moves an entry, even one that's added later.
   claim every method except [erase, restore] {
     every at, entry in old @entries { @entries.get(at) == entry }
@@ -72,11 +76,6 @@ pub fn from_saved(text: Str, record: Record) -> Salvage? {
   // Nothing false is credited, and nothing true is lost but a repeat.
   claim if saved is some(written) and result is some(salvage) {
     salvage.book.entries == range_list(0, written.size).flat_map(at => kept_at(written, at, record))
-  }
-
-  // Every entry has a day that she could have been at.
-  claim if result is some(salvage) {
-    every entry in salvage.book.entries { entry.day >= 144 }
   }
 
   // Nothing goes uncounted.
@@ -129,6 +128,7 @@ pub fn Logbook.entry_for(self, a: Moon, b: Moon) -> Entry? {
 pub type Outcome = credited | already_logged | doubted(Doubt)
 
 pub fn Logbook.propose(edit self, proposed: Relationship, record: Record, day: Int) -> Outcome {
+  proved require day >= earliest_day
   spec entry = Entry { relationship: proposed, day }
   spec is_new = every logged in old @entries { not is_same_pair(logged, entry) }
   claim (result is :credited) == (is_new and is_borne_out(proposed, record))
@@ -143,6 +143,8 @@ pub fn Logbook.propose(edit self, proposed: Relationship, record: Record, day: I
 }
 
 fn Logbook.admit(edit self, entry: Entry, record: Record) -> Outcome {
+  proved require entry.day >= earliest_day
+
   Relationship { home, partner, bond } = entry.relationship
   if @entry_for(home, partner) is not none { return :already_logged }
   if verdict.doubt(record.between(home, partner), bond) is some(doubt) { return :doubted(doubt) }

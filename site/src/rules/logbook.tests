@@ -42,7 +42,7 @@ test "a wrong name isn't logged, and doesn't use up the pair" {
 test "no moon is related to itself" {
   var book = Logbook()
   bond: bond.Bond = each(:horseshoe, :tadpole(:ahead), :rhythm(Ratio(1, 1)), :rhythm(Ratio(2, 1)))
-  expect book.propose(Relationship { home: :jig, partner: :jig, bond }, Sky().record, 0)
+  expect book.propose(Relationship { home: :jig, partner: :jig, bond }, Sky().record, 150)
     is :doubted(_)
 }
 
