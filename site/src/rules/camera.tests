@@ -107,3 +107,37 @@ test "after a trip the moon is still on its pin, and the view isn't left spinnin
   expect camera.place(sky.now(:jig), camera.frames(sky)[0]).x.abs() < 0.0001
   expect camera.spin.abs() < 0.0001
 }
+
+type Move = zoom_in | zoom_out | nudge_in | nudge_out | fit | watch(Moon) | leap(u8)
+
+test "however she zooms, a view that rides on her moon has it in sight at every frame" (
+  home: Moon,
+  is_pinned: Bool,
+  widens_lane: Bool,
+  moves: [Move; 8],
+) {
+  set_time_limit(120s)
+  var sky = Sky(), camera = Camera()
+  var viewpoint = from(home, if is_pinned { :pinned } else { :turning })
+  viewpoint.widens_lane = widens_lane
+  camera.follow(sky, viewpoint, 0.0, is_instant: true)
+  for move in moves {
+    least = least_zoom(sky, viewpoint)
+    match move {
+      :zoom_in => viewpoint.zoom_by(2.0, least)
+      :zoom_out => viewpoint.zoom_by(0.5, least)
+      :nudge_in => viewpoint.zoom_by(1.1, least)
+      :nudge_out => viewpoint.zoom_by(0.9, least)
+      :fit => viewpoint.set_mode(viewpoint.mode)
+      :watch(partner) => viewpoint.watch(partner)
+      :leap(ticks) => sky.go_to(sky.ticks + ticks)
+    }
+
+    // The camera hasn't settled by the next move.
+    for _ in 0..3 {
+      sky.run(0.3)
+      camera.follow(sky, viewpoint, 0.1)
+      expect camera.place(sky.now(home), camera.frames(sky)[0]).length() <= camera.reach
+    }
+  }
+}
