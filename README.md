@@ -23,6 +23,8 @@ Each rule says what's proved of it, or checked by the compiler. **The rest is on
 - *Proved:* Pausing, or changing the speed or direction, leaves the time and a trip's end as they were.
 - *Only tested:* The clock's rate, which buttons submit that form, and that the viewpoint doesn't reach the clock by a roundabout way, such as through the browser. The tests compare a visitor who sits still with one who keeps changing the view.
 
+**In Turning, zooming in closes in on her moon,** by button, wheel or pinch, and it stays on the sky at every zoom. The planet may not. Each doubling brings the moon halfway to the middle, and the trails keep their shapes. The fitted view, and any wider one, is centered on the planet. None of this is proved.
+
 **A moment is the same however she reached it.** The clock shows the half hour, and the sky is that of the time shown. Visits start at day 144, 00:00, the earliest moment, where a clock that's running backward pauses and faces forward again.
 
 - *Proved:* On any half hour, the moons' places, trails and recorded angles are exactly those of a clock that simply ran there.

@@ -7,11 +7,12 @@ import ./rules/moons { Moon }
 
 with test_tabs
 
-// Whether a moon's disc is on the line from the middle of the sky to its foot.
+// Whether a moon's disc is on the line from the middle of the sky to its foot. This looks
+// just beside the line, along which the moon's own trail runs.
 fn is_on_its_line(tab: BrowserTab, moon: Moon) -> Bool {
   foot = (tab.bounding_box(css("#sky")).height / 2.0).to_int_clamped()
-  for down in 0..foot by 12 {
-    if color_from_middle(tab, 0, down) == moon.color { return true }
+  for down in 0..foot by 6 {
+    if color_from_middle(tab, 2, down) == moon.color { return true }
   }
 
   false

@@ -24,6 +24,10 @@ pub type Camera {
   // These ease toward their goals, which is what makes the trails unwind into their new shapes.
   turning: List<F64> = List.filled(Moon.all.size, 0.0),
   centering: List<F64> = List.filled(Moon.all.size, 0.0),
+
+  // For each moon, how far zooming in has slid the view from the planet toward it, from 0 to 1.
+  // Unlike centering, this moves the whole picture, so the trails keep their shapes.
+  closing: List<F64> = List.filled(Moon.all.size, 0.0),
   widening: F64 = 0.0,
   lane_radius: F64 = 1.0,
 
@@ -54,6 +58,7 @@ pub fn Camera.follow(
   for moon in Moon.all {
     fade(edit @turning[Int(moon)], turned_with == moon, share)
     fade(edit @centering[Int(moon)], centered_on == moon, share)
+    ease(edit @closing[Int(moon)], closing_on(moon, viewpoint), share)
   }
 
   lane = if viewpoint.widens_lane { shared_lane(sky, viewpoint) } else { none }
@@ -92,6 +97,12 @@ fn ease(edit value: F64, goal: F64, share: F64) {
 
 fn fade(edit value: F64, is_on: Bool, share: F64) {
   ease(edit value, if is_on { 1.0 } else { 0.0 }, share)
+}
+
+// Each doubling of a turning view's zoom brings her moon halfway to the middle of the screen.
+fn closing_on(moon: Moon, viewpoint: Viewpoint) -> F64 {
+  is_closing = viewpoint.mode == :turning and viewpoint.home == moon and viewpoint.zoom > 1.0
+  if is_closing { 1.0 - 1.0 / viewpoint.zoom.powi(2) } else { 0.0 }
 }
 
 fn reach_for(sky: Sky, viewpoint: Viewpoint) -> F64 {
@@ -142,7 +153,12 @@ pub data Frame { heading: F64, planet: Vector }
 
 // The view's frame for each moment of the trails, newest first.
 pub fn Camera.frames(self, sky: Sky) -> List<Frame> {
-  var frames = List.filled_by(trail_ticks, _ => Frame { heading: @heading, planet: Vector {} })
+  var planet = Vector {}
+  for moon in Moon.all {
+    planet -= @from_planet(sky.now(moon), @heading) * @closing[Int(moon)]
+  }
+
+  var frames = List.filled_by(trail_ticks, _ => Frame { heading: @heading, planet })
   for moon in Moon.all.filter(moon => @turning[Int(moon)] > 0.0) {
     now = sky.now(moon).angle
     for age, edit frame in frames {

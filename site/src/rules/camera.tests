@@ -141,3 +141,14 @@ test "however she zooms, a view that rides on her moon has it in sight at every 
     }
   }
 }
+
+test "zooming in slides a turning view without bending a trail, and zooming out doesn't slide it" {
+  fitted = from(:tango, :turning)
+  var zoomed = copy fitted
+  factor = each(0.9, 1.5, 4.0)
+  zoomed.zoom_by(factor, 0.5)
+  (before, after) = (trail(fitted, :samba), trail(zoomed, :samba))
+  slide = after[0] - before[0]
+  expect (slide.length() > 0.0001) == (factor > 1.0)
+  expect every age, point in before { (point + slide - after[age]).length() < 0.0001 }
+}
