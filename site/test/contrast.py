@@ -1,5 +1,5 @@
 #!/usr/bin/env -S python3 -B
-"""In a high-contrast theme, a chosen button can be read, and looks chosen."""
+"""In a high-contrast theme, every button that's chosen can be read, and looks chosen."""
 import re
 import sys
 
@@ -26,21 +26,27 @@ def colors(tab, button):
     return tuple(map(float, re.findall(r"[\d.]+", ink)[:3])), tab.color_at(x, y)
 
 
-def moon(label):
-    return f"""document.querySelector("[aria-label='{label}']")"""
+CHOSEN = """document.querySelectorAll("[aria-pressed=true], [aria-selected=true]")"""
+UNCHOSEN = """document.querySelector(".moons [aria-pressed=false]")"""
+
+
+def faults_of_chosen_buttons(tab):
+    _, unchosen = colors(tab, UNCHOSEN)
+    labels = tab.run(f"[...{CHOSEN}].map(button => button.ariaLabel ?? button.textContent)")
+    assert {"Stand on Pavane", "Watch Minuet", "Rhythm", "Run backward"} <= set(labels), labels
+    for at, label in enumerate(labels):
+        ink, ground = colors(tab, f"{CHOSEN}[{at}]")
+        if contrast(ink, ground) < 4.5:
+            yield f"{label} has a contrast of {contrast(ink, ground):.1f}"
+        if contrast(ground, unchosen) < 3:
+            yield f"{label} doesn't look chosen"
 
 
 faults = []
 with new_tab() as tab:
     for theme in ["light", "dark"]:
         tab.open(1280, 840, {"forced-colors": "active", "prefers-color-scheme": theme})
-        tab.click("Stand on Pavane", "Watch Minuet")
-        _, unchosen = colors(tab, moon("Stand on Jig"))
-        for label in ["Stand on Pavane", "Watch Minuet"]:
-            ink, ground = colors(tab, moon(label))
-            if contrast(ink, ground) < 4.5:
-                faults.append(f"{theme}: {label} has a contrast of {contrast(ink, ground):.1f}")
-            if contrast(ground, unchosen) < 3:
-                faults.append(f"{theme}: {label} doesn't look chosen")
+        tab.click("Stand on Pavane", "Watch Minuet", "Rhythm", "Run backward", "Hear each lap")
+        faults += [f"{theme}: {fault}" for fault in faults_of_chosen_buttons(tab)]
 
 sys.exit("\n".join(faults) or None)
