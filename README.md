@@ -10,7 +10,7 @@ Twelve moons circle a ringed planet. Pin the view to one, let it turn with that 
 It's written in Stet, whose pages are experimental, and has been tried only in Chromium.
 
     stet run --watch    # serves the page
-    stet test           # the page tests need Chromium
+    stet test --scripts # the page tests need Chromium, and site/test/ needs Python too
     stet prove
 
 ## The rules
@@ -92,6 +92,8 @@ To tell which is later, erasings are numbered, and an entry keeps the number of 
 
 - *Proved:* An erasing hands over every entry in its order, with its name and its day, and gets a higher number than the logbook's last. An undo keeps just each pair's later entry, unchanged, and lists them by those numbers, with any that tie in their old order. It never removes an entry that has never been erased, or that was first erased after all those that come back.
 - *Only tested:* That those numbers give the order of logging, across tabs and saves, by comparing random runs of three tabs with a model. Also that the page puts the right two logbooks together, the offer itself, and that pressing it leaves the clock and the viewpoint alone.
+
+**In a high-contrast theme, a chosen button takes that theme's highlight,** so it can be read and is plainly chosen. This is tested in Chromium's emulation of the light and dark themes.
 
 The chimes' pitches are tested, but no test hears them.
 

@@ -252,6 +252,13 @@ h1 { margin: 0; font-size: 1.7rem; font-weight: 400; color: var(--gold) }
   rotate: 45deg;
 }
 
+/* A high-contrast theme has its own colors for what's chosen, and they only work as a pair. */
+
+@media (forced-colors: active) {
+  .observatory button[aria-pressed="true"] { border-color: Highlight; background: Highlight; color: HighlightText }
+  .moons button[aria-pressed="true"]::before { --moon: HighlightText }
+}
+
 /* On a phone the sky stays in view, and the desk scrolls below it, or beside it in landscape. */
 
 @media (max-width: 60rem), (max-height: 32rem) {
