@@ -1,11 +1,19 @@
 #!/usr/bin/env -S python3 -B
-"""The chosen moons' names, "behind" and "ahead" can be read on the sky."""
+"""The chosen moons' names, "behind" and "ahead" can be read on the sky.
+
+Give it a number to try more pairs, of which there are 132.
+"""
+import itertools
 import math
+import random
 import sys
 
 from chromium import new_tab
 
 PHONE, DESKTOP = (390, 844), (1280, 840)
+MOONS = "Jig Reel Polka Bolero Galop Conga Hora Samba Tango Minuet Waltz Pavane".split()
+PAIRS = list(itertools.permutations(MOONS, 2))
+PAIRS_TO_TRY = int(sys.argv[1]) if sys.argv[1:] else 12
 
 # Notes where the latest frame put each word's ink, and each disc of a plain color.
 WATCH_THE_PEN = """
@@ -72,5 +80,15 @@ with new_tab() as tab:
             tab.click(f"Stand on {home}", f"Watch {partner}", *["Next close pass"] * jumps)
             tab.wait_until(f"document.querySelector('.day').textContent == '{time}'")
             faults += check(tab, size, home, partner, "Turning")
+
+        for home, partner in random.Random(size[0]).sample(PAIRS, PAIRS_TO_TRY):
+            tab.click(f"Stand on {home}")
+            if not tab.run(f"""document.querySelector("[aria-label='Watch {partner}'][aria-pressed=true]") != null"""):
+                tab.click(f"Watch {partner}")
+
+            # The first look is at whatever time the last pair's pass was.
+            for steps in [["Turning"], ["Next close pass", "Turning"], ["Pinned"], ["Above"]]:
+                tab.click(*steps)
+                faults += check(tab, size, home, partner, steps[-1])
 
 sys.exit("\n".join(faults) or None)
