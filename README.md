@@ -25,6 +25,11 @@ Each rule says what's proved of it, or checked by the compiler. **The rest is on
 
 **In Turning, zooming in closes in on her moon,** by button, wheel or pinch, and it stays on the sky at every zoom. The planet may not. Each doubling brings the moon halfway to the middle, and the trails keep their shapes. The fitted view, and any wider one, is centered on the planet. None of this is proved.
 
+**In Above, Pinned and Turning, the chosen moons' names, "behind" and "ahead" keep clear of each other,** at a pass or not. A name goes above its moon, unless it would touch the other name, be cut off, hide a chosen moon or seem to name the wrong one. It then takes another side of its moon. "Behind" and "ahead" step up or down to make way. Another moon's name is left out while it would touch one of the four, though it may touch another like itself.
+
+- *Proved:* No two of the four overlap, by the areas that were measured for them, and each is placed if any of its places is free.
+- *Only tested:* That one always is free, on the sky and beside the moon. Also measuring the words, the formula for an overlap, leaving out the other names, and the outline of a pass.
+
 **A moment is the same however she reached it.** The clock shows the half hour, and the sky is that of the time shown. Visits start at day 144, 00:00, the earliest moment, where a clock that's running backward pauses and faces forward again.
 
 - *Proved:* On any half hour, the moons' places, trails and recorded angles are exactly those of a clock that simply ran there.
@@ -123,7 +128,7 @@ The chimes' pitches are tested, but no test hears them.
 
 ## The code
 
-In site/src, rules/ has the gravity, the trips, the close passes, the camera, the judging, the leads and the logbook, with no vars or views. state/ holds the running sky, the saved logbook and the viewpoint, which carries the round of leads and the half-made name. draw/ paints the canvas, and views/ has the markup. time_controls.stet stands outside views/, so that it can't read the viewpoint. What the compiler checks is set out in app.stet and package.stet, and rules/bond.stet defines the relationships.
+In site/src, rules/ has the gravity, the trips, the close passes, the camera, the placing of names, the judging, the leads and the logbook, with no vars or views. state/ holds the running sky, the saved logbook and the viewpoint, which carries the round of leads and the half-made name. draw/ paints the canvas, and views/ has the markup. time_controls.stet stands outside views/, so that it can't read the viewpoint. site/test/ has scripts for what a page test can't do, which is to force colors and to read where the canvas drew its words. What the compiler checks is set out in app.stet and package.stet, and rules/bond.stet defines the relationships.
 
 Gravity only ever runs forward. rules/almanac.stet keeps what it has worked out in chapters of eight days, about 25 MB for 2,000 days. It drops those that are over 2,000 days from the time shown, and keeps just enough to work them out again. A first trip to day 2,000 takes about a second on a desktop, spread over frames, and the days before it then take one frame to reach.
 

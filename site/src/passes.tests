@@ -156,3 +156,14 @@ test "the mark's outline keeps clear of the words beside it" {
   expect not has_outline(tab, 436, 621, 23, 16)
   expect not has_outline(tab, 341, 609, 36, 13)
 }
+
+test "the mark's outline spares a name that has moved aside" {
+  set_time_limit(120s)
+  tab = open_paused()
+  click_each(tab, ["Stand on Polka", "Watch Conga", "Next close pass"])
+  wait(3s)
+
+  // It goes under Conga, and would cross the start of its name, on its right.
+  expect has_outline(tab, 450, 668, 10, 8)
+  expect not has_outline(tab, 468, 647, 14, 12)
+}

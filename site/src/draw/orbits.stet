@@ -2,13 +2,15 @@
 import browser
 import math { tau }
 import ../rules/camera { Camera, Frame }
+import ../rules/labels { Layout, name_place }
 import ../rules/moons { Moon, planet_radius }
 import ../rules/picking { Target }
 import ../rules/sky { Sky, trail_ticks }
 import ../rules/vector { Vector }
 import ../rules/viewpoint { Viewpoint }
 import ./pen {
-  Pen, Sunlight, circle, disc, glow, label, line, outline, shadow_strength, spare_label, sun_angle,
+  Pen, Sunlight, circle, disc, glow, label, line, measure_label, outline, shadow_strength, spare,
+  sun_angle,
 }
 import ./planet
 import ./stars
@@ -18,11 +20,8 @@ const fade_steps = 16
 const shortest_stroke_pixels = 3.0
 const pass_mark_pixels = 19.0
 
-// The words that flank the home moon in a turning view, and where they are from it.
-const directions: List<(Text, Vector)> = [
-  ("behind", Vector { x: -48.0, y: 14.0 }),
-  ("ahead →", Vector { x: 54.0, y: 14.0 }),
-]
+// The words that flank the home moon in a turning view, and how far to its right they are.
+const directions: List<(Text, F64)> = [("behind", -48.0), ("ahead →", 54.0)]
 
 // `scale` is in pixels for each unit of length.
 data Scene {
@@ -60,11 +59,15 @@ pub fn draw(
     trail: scene.draw_trail(pen, moon),
   })
 
+  layout = scene.lay_out_labels(pen, size, targets)
   if is_at_pass and viewpoint.pair() is some((home, partner)) {
-    scene.mark_pass(pen, size, targets[Int(home)], targets[Int(partner)])
+    mark_pass(pen, size, targets[Int(home)], targets[Int(partner)], layout)
   }
 
-  for target in targets { scene.draw_moon(pen, target.moon, target.at, target.radius) }
+  for target in targets { scene.draw_moon(pen, target, layout) }
+  for placed in layout.labels {
+    label(pen, placed.text, placed.at, placed.color, is_bold: placed.is_bold)
+  }
 
   targets
 }
@@ -80,11 +83,29 @@ fn draw_spoke(pen: Pen, center: Vector, home: Vector) {
   pen.set_line_dash([2, 6])
   line(pen, [center, center + (home - center) * 10.0], "#8b93bd70", 1.0)
   pen.set_line_dash([])
-  for (word, offset) in directions { label(pen, word, home + offset, "#8b93bd") }
+}
+
+// Places the words that always show, which are the chosen moons' names and the directions.
+fn Scene.lay_out_labels(self, pen: Pen, size: Vector, targets: [Target]) -> Layout {
+  chosen = [@viewpoint.home, @viewpoint.partner].filter_map(moon => some(targets[Int(try moon)]))
+  var layout = Layout(size, chosen)
+  for target in chosen {
+    name =
+      measure_label(pen, target.moon.title, name_place(target), target.moon.color, is_bold: true)
+    layout.add_name(name, target)
+  }
+
+  if @viewpoint.mode == :turning and chosen.first() is some(home) {
+    for (word, right) in directions {
+      layout.add_direction(measure_label(pen, word, home.at + Vector { x: right }, "#8b93bd"))
+    }
+  }
+
+  layout
 }
 
 // A gold loop round both moons, whose outline breaks off wherever it would cross their labels.
-fn Scene.mark_pass(self, pen: Pen, size: Vector, home: Target, partner: Target) {
+fn mark_pass(pen: Pen, size: Vector, home: Target, partner: Target, layout: Layout) {
   side = (partner.at - home.at).angle() + tau / 4.0
   pen.begin_path()
   pen.arc(home.at.x, home.at.y, pass_mark_pixels, side, side + tau / 2.0)
@@ -94,19 +115,11 @@ fn Scene.mark_pass(self, pen: Pen, size: Vector, home: Target, partner: Target) 
   pen.fill()
 
   pen.save()
-  for target in [home, partner] {
-    spare_label(pen, size, target.moon.title, name_place(target.at, target.radius), is_bold: true)
-  }
-
-  if @viewpoint.mode == :turning {
-    for (word, offset) in directions { spare_label(pen, size, word, home.at + offset) }
-  }
+  for placed in layout.labels { spare(pen, size, placed.area) }
 
   outline(pen, "#f0cf8e", 1.5)
   pen.restore()
 }
-
-fn name_place(moon: Vector, radius: F64) -> Vector { moon - Vector { y: radius + 11.0 } }
 
 // Follows a moon back in time until its trail is `length` pixels long. Also returns how many
 // ticks that took.
@@ -159,7 +172,9 @@ fn stroke_fading(pen: Pen, points: [Vector], color: Str, width: F64, opacity: F6
   pen.global_alpha = 1
 }
 
-fn Scene.draw_moon(self, pen: Pen, moon: Moon, at: Vector, radius: F64) {
+// A moon that isn't chosen goes unnamed while its name would touch one of the layout's labels.
+fn Scene.draw_moon(self, pen: Pen, target: Target, layout: Layout) {
+  (moon, at, radius) = (target.moon, target.at, target.radius)
   pen.global_alpha = @emphasis(moon).sqrt()
   glow(pen, at, radius * 3.5, moon.color)
   disc(pen, at, radius, moon.color)
@@ -168,6 +183,10 @@ fn Scene.draw_moon(self, pen: Pen, moon: Moon, at: Vector, radius: F64) {
     outline(pen, "#ffffff", 1.5)
   }
 
-  label(pen, moon.title, name_place(at, radius), moon.color, is_bold: @viewpoint.has_chosen(moon))
+  if not @viewpoint.has_chosen(moon) {
+    name = measure_label(pen, moon.title, name_place(target), moon.color)
+    if layout.has_room_for(name) { label(pen, name.text, name.at, name.color) }
+  }
+
   pen.global_alpha = 1
 }

@@ -1,6 +1,7 @@
 // Shapes that both scenes use.
 import browser
 import math { tau }
+import ../rules/labels { Area, Label }
 import ../rules/vector { Vector }
 
 pub type Pen = CanvasRenderingContext2D
@@ -89,16 +90,24 @@ pub fn label(pen: Pen, text: Str, at: Vector, color: Str, is_bold: Bool = false)
   pen.fill_text(text, at.x, at.y)
 }
 
-// Keeps the pen away from a label's place on a canvas of this size, until the pen is restored.
-pub fn spare_label(pen: Pen, size: Vector, text: Str, at: Vector, is_bold: Bool = false) {
+// Draws nothing, but finds the area that a label would take.
+pub fn measure_label(pen: Pen, text: Str, at: Vector, color: Str, is_bold: Bool = false) -> Label {
   set_font(pen, is_bold)
   ink = pen.measure_text(text)
-  left = ink.actual_bounding_box_left + label_margin_pixels
-  right = ink.actual_bounding_box_right + label_margin_pixels
-  above = ink.actual_bounding_box_ascent + label_margin_pixels
-  below = ink.actual_bounding_box_descent + label_margin_pixels
+  area = Area {
+    left: at.x - ink.actual_bounding_box_left - label_margin_pixels,
+    top: at.y - ink.actual_bounding_box_ascent - label_margin_pixels,
+    right: at.x + ink.actual_bounding_box_right + label_margin_pixels,
+    bottom: at.y + ink.actual_bounding_box_descent + label_margin_pixels,
+  }
+
+  Label { text, color, is_bold, at, area }
+}
+
+// Keeps the pen out of an area of a canvas of this size, until the pen is restored.
+pub fn spare(pen: Pen, size: Vector, area: Area) {
   elsewhere = Path2D()
   elsewhere.rect(0, 0, size.x, size.y)
-  elsewhere.rect(at.x - left, at.y - above, left + right, above + below)
+  elsewhere.rect(area.left, area.top, area.right - area.left, area.bottom - area.top)
   pen.clip(elsewhere, :evenodd)
 }
