@@ -1,5 +1,7 @@
 # Reviews
 
+The four bugs below have since been fixed, as have zooming in the Turning view and a saved day of -5. The owner has left the other points as built.
+
 ## 2027-01-08, at a4f41d0
 
 ### Bugs

@@ -15,8 +15,7 @@ pub data Entry { relationship: Relationship, day: Int, first_erased: Int? = none
 fn Entry.recency(self) -> Int { @first_erased else Int.max_value() }
 
 // Other files can't write `entries`, so an entry comes in by `propose` or `from_saved`, or from
-// another logbook by `restore`.
-// `last_erased` is the number of the latest erasing, in any tab.
+// another logbook by `restore`. `last_erased` is the number of the latest erasing, in any tab.
 pub type Logbook { pub readonly entries: List<Entry>, last_erased: Int? = none }
   // Each pair is logged once, whichever of its moons it was seen from.
   // allow(slow-guard): twelve moons make only 66 pairs.
