@@ -2,7 +2,7 @@
 import test_tabs { BoundingBox, BrowserTab, css, open_blank_tab, wait }
 import ./helpers {
   chosen, click_each, click_sky, color_from_middle, erase, go_to_day, log_rhythm, open_page,
-  text_of,
+  saved_entries, text_of,
 }
 import ./rules/sky { Sky }
 import ./rules/survey
@@ -147,7 +147,7 @@ test "on a phone, the offer to undo is in sight after a full logbook is erased, 
   tab.press("enter")
   expect text_of(tab, ".tally") == "17 of 17" and is_within(tab, css(".credit h3"), ".leaf")
   expect tab.is_visible("The dance card is full") and tab.is_focused(css(".leaf"))
-  expect tab.stored(:local, "logbook") == saved
+  expect saved_entries(tab) == saved
 }
 
 // The box round "behind" and "ahead", which flank Bolero, with 12 pixels to spare.
