@@ -1,9 +1,9 @@
-import json
 import test_tabs { BrowserTab, css, wait }
 import ./helpers {
   chosen, click_each, clock, day, finish_trip, go_to_day, log_rhythm, open_page, open_paused,
   text_of,
 }
+import ./rules/saved_text { saved_horseshoe, saved_logbook }
 
 with test_tabs
 
@@ -112,25 +112,16 @@ test "however one entry is damaged, another never vanishes without a word" {
   }
 }
 
-fn saved_horseshoe(home: Str, partner: Str, logged_on: Int = 150) -> Text {
-  json.fill(
-    `{"entries":[{"relationship":{"home":?,"partner":?,"bond":"horseshoe"},"day":?}]}`,
-    home,
-    partner,
-    logged_on,
-  )
-}
-
 test "a saved logbook that pairs a moon with itself is neither listed nor counted" {
   tab = open_page()
-  tab.store(:local, "logbook", saved_horseshoe("jig", "reel"))
+  tab.store(:local, "logbook", saved_logbook([saved_horseshoe("reel", "jig")]))
   expect entries(tab) == "Reel trades lanes with Jig each time that they meet."
 
   // A page that's already open goes on showing the last logbook that it could read.
   tab.store(:local, "logbook", "[oops")
   expect entries(tab) == "Reel trades lanes with Jig each time that they meet."
 
-  tab.store(:local, "logbook", saved_horseshoe("jig", "jig"))
+  tab.store(:local, "logbook", saved_logbook([saved_horseshoe("jig", "jig")]))
   expect entries(tab) == "" and tab.is_visible("1 saved entry was left out of your logbook.")
   tab.reload()
   expect entries(tab) == "" and text_of(tab, ".tally") == "0 of 17"
@@ -138,7 +129,7 @@ test "a saved logbook that pairs a moon with itself is neither listed nor counte
 
 test "a saved pair that isn't one of the seventeen is neither listed nor counted" {
   tab = open_page()
-  tab.store(:local, "logbook", saved_horseshoe("jig", "hora"))
+  tab.store(:local, "logbook", saved_logbook([saved_horseshoe("hora", "jig")]))
   log_rhythm(tab, "Samba", 2, "Pavane", 1)
   expect entries(tab) == "Samba makes 2 laps to Pavane's 1."
   expect text_of(tab, ".tally") == "1 of 17"
@@ -146,7 +137,7 @@ test "a saved pair that isn't one of the seventeen is neither listed nor counted
 
 test "a saved name that the angles don't bear out isn't credited, and doesn't use up its pair" {
   tab = open_page()
-  wrong = saved_horseshoe("bolero", "polka")
+  wrong = saved_logbook([saved_horseshoe("polka", "bolero")])
   tab.store(:local, "logbook", wrong)
   if each(false, true) { tab.reload() }
   expect text_of(tab, ".tally") == "0 of 17"
@@ -190,7 +181,7 @@ test "an entry whose day is out of range is kept, and offers no trip until that 
     (2000, "Go to day 2,000"),
     (2001, ""),
   ] {
-    tab.store(:local, "logbook", saved_horseshoe("jig", "reel", logged_on: logged_on))
+    tab.store(:local, "logbook", saved_logbook([saved_horseshoe("reel", "jig", day: logged_on)]))
     expect entries(tab) == "Reel trades lanes with Jig each time that they meet."
     expect text_of(tab, ".entries [form]") == offer
   }

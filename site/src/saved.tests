@@ -1,27 +1,13 @@
 // What the page makes of a saved logbook that has been damaged.
-import json
 import test_tabs { BrowserTab, css }
 import ./helpers { click_each, erase, listed, log_rhythm, open_page, saved_entries, text_of }
+import ./rules/saved_text {
+  saved_horseshoe, saved_logbook, saved_minuet, saved_polka, saved_rhythm, saved_samba,
+}
 
 with test_tabs
 
-fn rhythm(partner: Str, partner_laps: Int, home_laps: Int, home: Str, day: Int) -> Text {
-  json.fill(
-    `{"relationship":{"home":?,"partner":?,"bond":{"rhythm":{"partner":?,"home":?}}},"day":?}`,
-    home,
-    partner,
-    partner_laps,
-    home_laps,
-    day,
-  )
-}
-
-const polka = rhythm("polka", 3, 2, "bolero", 170)
-const minuet = rhythm("minuet", 5, 4, "waltz", 150)
-const samba = rhythm("samba", 2, 1, "pavane", 160)
 const one_left_out = "1 saved entry was left out of your logbook."
-
-fn logbook_of(entries: [Text]) -> Text { `{"entries":[` + entries.join(",") + "]}" }
 
 fn reload_with(tab: BrowserTab, saved: Str) {
   tab.store(:local, "logbook", saved)
@@ -36,13 +22,13 @@ test "one damaged entry is left out and announced, and the others keep their day
   set_time_limit(120s)
   tab = open_page()
   for damaged in [
-    minuet.replace("minuet", "foxtrot"),
-    minuet.replace("minuet", "hora"),
-    minuet.replace("minuet", "waltz"),
+    saved_minuet.replace("minuet", "foxtrot"),
+    saved_minuet.replace("minuet", "hora"),
+    saved_minuet.replace("minuet", "waltz"),
     "7",
-    rhythm("minuet", 8, 4, "waltz", 150),
+    saved_rhythm("minuet", 8, "waltz", 4, day: 150),
   ] {
-    edited = logbook_of([polka, damaged, samba])
+    edited = saved_logbook([saved_polka, damaged, saved_samba])
     reload_with(tab, edited)
     expect tally_and_notice(tab) == ("2 of 17", one_left_out)
     expect listed(tab)
@@ -59,13 +45,13 @@ test "one damaged entry is left out and announced, and the others keep their day
 
 test "a pair's first sound entry is kept, after a false one and before a repeat" {
   tab = open_page()
-  horseshoe = `{"relationship":{"home":"bolero","partner":"polka","bond":"horseshoe"},"day":145}`
-  reload_with(tab, logbook_of([
+  horseshoe = saved_horseshoe("polka", "bolero", day: 145)
+  reload_with(tab, saved_logbook([
     horseshoe,
-    polka,
-    minuet,
-    samba,
-    rhythm("bolero", 2, 3, "polka", 200),
+    saved_polka,
+    saved_minuet,
+    saved_samba,
+    saved_rhythm("bolero", 2, "polka", 3, day: 200),
   ]))
   expect tally_and_notice(tab) == ("3 of 17", "2 saved entries were left out of your logbook.")
   expect listed(tab)
@@ -75,13 +61,17 @@ test "a pair's first sound entry is kept, after a false one and before a repeat"
 
 test "a saved 6:4 is left out, and not reduced" {
   tab = open_page()
-  reload_with(tab, logbook_of([rhythm("polka", 6, 4, "bolero", 170), minuet, samba]))
+  reload_with(tab, saved_logbook([
+    saved_rhythm("polka", 6, "bolero", 4, day: 170),
+    saved_minuet,
+    saved_samba,
+  ]))
   expect tally_and_notice(tab) == ("2 of 17", one_left_out)
 }
 
 test "text that's cut short is refused whole, and text that's whole gets no notice" {
   tab = open_page()
-  whole = logbook_of([polka, minuet, samba])
+  whole = saved_logbook([saved_polka, saved_minuet, saved_samba])
   reload_with(tab, whole.first_bytes(whole.size - 9))
   expect tally_and_notice(tab)
     == (
@@ -94,7 +84,7 @@ test "text that's cut short is refused whole, and text that's whole gets no noti
 
 test "the notice outlasts a refusal, which saves nothing, and goes when the logbook is erased" {
   tab = open_page()
-  edited = logbook_of([polka, "7"])
+  edited = saved_logbook([saved_polka, "7"])
   reload_with(tab, edited)
   log_rhythm(tab, "Minuet", 3, "Waltz", 2)
   expect tally_and_notice(tab) == ("1 of 17", one_left_out)
@@ -106,7 +96,7 @@ test "the notice outlasts a refusal, which saves nothing, and goes when the logb
 
 test "the notice outlasts a save that fails" {
   tab = open_page()
-  edited = logbook_of([polka, "7"])
+  edited = saved_logbook([saved_polka, "7"])
   reload_with(tab, edited)
   tab.set_storage_full(true)
   log_rhythm(tab, "Minuet", 5, "Waltz", 4)
@@ -119,9 +109,9 @@ test "the notice outlasts a save that fails" {
 
 test "damage that's done while the page is open is announced, even if a save is the first to meet it" {
   tab = open_page()
-  reload_with(tab, logbook_of([polka]))
+  reload_with(tab, saved_logbook([saved_polka]))
   is_heard = each(true, false)
-  tab.store(:local, "logbook", logbook_of([polka, "7"]), is_heard: is_heard)
+  tab.store(:local, "logbook", saved_logbook([saved_polka, "7"]), is_heard: is_heard)
   if not is_heard { log_rhythm(tab, "Minuet", 5, "Waltz", 4) }
   expect tally_and_notice(tab).1 == one_left_out
   log_rhythm(tab, "Samba", 2, "Pavane", 1)
@@ -130,39 +120,40 @@ test "damage that's done while the page is open is announced, even if a save is 
 
 test "an entry that was left out doesn't come back, and one whose day is out of range does" {
   tab = open_page()
-  reload_with(tab, logbook_of([rhythm("polka", 3, 2, "bolero", 9000), "7"]))
+  reload_with(tab, saved_logbook([saved_rhythm("polka", 3, "bolero", 2, day: 9000), "7"]))
   expect tally_and_notice(tab) == ("1 of 17", one_left_out)
   erase(tab)
   tab.click("Undo erase")
   expect tally_and_notice(tab) == ("1 of 17", "")
   expect listed(tab) == "Polka makes 3 laps to Bolero's 2.|Day 9,000"
   expect tab.count(css(".entries [form]")) == 0
-  expect saved_entries(tab) == logbook_of([rhythm("polka", 3, 2, "bolero", 9000)])
+  expect saved_entries(tab) == saved_logbook([saved_rhythm("polka", 3, "bolero", 2, day: 9000)])
 }
 
 test "an erasing and its undoing both allow for saves that this tab has yet to hear of" {
   tab = open_page()
-  reload_with(tab, logbook_of([polka]))
-  tab.store(:local, "logbook", logbook_of([polka, minuet]), is_heard: false)
+  reload_with(tab, saved_logbook([saved_polka]))
+  tab.store(:local, "logbook", saved_logbook([saved_polka, saved_minuet]), is_heard: false)
   erase(tab)
-  tab.store(:local, "logbook", logbook_of([samba, "7"]), is_heard: false)
+  tab.store(:local, "logbook", saved_logbook([saved_samba, "7"]), is_heard: false)
   tab.click("Undo erase")
-  expect saved_entries(tab) == logbook_of([polka, minuet, samba])
+  expect saved_entries(tab) == saved_logbook([saved_polka, saved_minuet, saved_samba])
   expect tally_and_notice(tab) == ("3 of 17", one_left_out)
 }
 
 test "an undo that can't be saved shows all the same, and the next save includes it" {
   tab = open_page()
-  reload_with(tab, logbook_of([polka, minuet]))
+  reload_with(tab, saved_logbook([saved_polka, saved_minuet]))
   erase(tab)
   tab.set_storage_full(true)
   tab.click("Undo erase")
-  expect text_of(tab, ".tally") == "2 of 17" and saved_entries(tab) == logbook_of([])
+  expect text_of(tab, ".tally") == "2 of 17" and saved_entries(tab) == saved_logbook([])
   expect tab.screen().contains("Your changes couldn't be saved")
   tab.set_storage_full(false)
   tab.click("Observe")
   log_rhythm(tab, "Samba", 2, "Pavane", 1)
-  expect saved_entries(tab) == logbook_of([polka, minuet, rhythm("samba", 2, 1, "pavane", 144)])
+  expect saved_entries(tab)
+    == saved_logbook([saved_polka, saved_minuet, saved_rhythm("samba", 2, "pavane", 1, day: 144)])
 }
 
 test "after a failed save, erasing spares another tab's entry that it couldn't bring back" {
@@ -170,19 +161,19 @@ test "after a failed save, erasing spares another tab's entry that it couldn't b
   tab.set_storage_full(true)
   log_rhythm(tab, "Polka", 3, "Bolero", 2)
   tab.set_storage_full(false)
-  tab.store(:local, "logbook", logbook_of([samba]))
+  tab.store(:local, "logbook", saved_logbook([saved_samba]))
   erase(tab)
   expect tab.screen().contains("Your changes couldn't be saved")
   tab.click("Undo erase")
   expect listed(tab) == "Polka makes 3 laps to Bolero's 2.|Day 144"
-  expect tab.stored(:local, "logbook") == logbook_of([samba])
+  expect tab.stored(:local, "logbook") == saved_logbook([saved_samba])
 }
 
 test "a logbook that an earlier version saved keeps its order through an erasing and its undoing" {
   set_time_limit(120s)
   tab = open_page()
-  horseshoe = `{"relationship":{"home":"jig","partner":"reel","bond":"horseshoe"},"day":500}`
-  reload_with(tab, logbook_of([horseshoe, rhythm("minuet", 5, 3, "pavane", 144)]))
+  horseshoe = saved_horseshoe("reel", "jig", day: 500)
+  reload_with(tab, saved_logbook([horseshoe, saved_rhythm("minuet", 5, "pavane", 3, day: 144)]))
   tab.click("Pause")
   expect tally_and_notice(tab) == ("2 of 17", "")
   erase(tab)
@@ -197,11 +188,11 @@ test "a logbook that an earlier version saved keeps its order through an erasing
 
 test "an entry from before day 144 is left out and doesn't use up its pair, and a late one is kept" {
   tab = open_page()
-  reload_with(tab, logbook_of([
-    `{"relationship":{"home":"jig","partner":"reel","bond":"horseshoe"},"day":-5}`,
-    `{"relationship":{"home":"reel","partner":"jig","bond":"horseshoe"},"day":144}`,
-    rhythm("minuet", 5, 3, "pavane", 143),
-    rhythm("polka", 3, 2, "bolero", 9000),
+  reload_with(tab, saved_logbook([
+    saved_horseshoe("reel", "jig", day: -5),
+    saved_horseshoe("jig", "reel", day: 144),
+    saved_rhythm("minuet", 5, "pavane", 3, day: 143),
+    saved_rhythm("polka", 3, "bolero", 2, day: 9000),
   ]))
   expect tally_and_notice(tab) == ("2 of 17", "2 saved entries were left out of your logbook.")
   expect listed(tab)

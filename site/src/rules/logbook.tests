@@ -1,4 +1,5 @@
 import ./ratio { Ratio }
+import ./saved_text { saved_horseshoe, saved_logbook, saved_rhythm, saved_tadpole }
 import ./sky { Sky }
 
 const galop_leads = Relationship { home: :bolero, partner: :galop, bond: :tadpole(:ahead) }
@@ -46,30 +47,22 @@ test "no moon is related to itself" {
     is :doubted(_)
 }
 
-fn saved_entry(home: Str, partner: Str, partner_laps: Int, home_laps: Int) -> Text {
-  json.fill(
-    `{"relationship":{"home":?,"partner":?,"bond":{"rhythm":{"partner":?,"home":?}}},"day":150}`,
-    home,
-    partner,
-    partner_laps,
-    home_laps,
-  )
+fn can_read(entries: [Text]) -> Bool {
+  json.try_decode<Logbook>(saved_logbook(entries)) is not none
 }
 
-fn saved_list(entries: [Text]) -> Text { `{"entries":[` + entries.join(",") + "]}" }
-
-fn can_read(entries: [Text]) -> Bool { json.try_decode<Logbook>(saved_list(entries)) is not none }
-
 test "a saved logbook can't bring in a repeated pair, or a ratio that isn't in lowest terms" {
-  expect can_read([saved_entry("bolero", "polka", 3, 2)])
-  expect not can_read([saved_entry("bolero", "polka", 6, 4)])
-  expect not can_read([saved_entry("bolero", "polka", 3, 2), saved_entry("polka", "bolero", 2, 3)])
+  expect can_read([saved_rhythm("polka", 3, "bolero", 2)])
+  expect not can_read([saved_rhythm("polka", 6, "bolero", 4)])
+  expect not can_read([
+    saved_rhythm("polka", 3, "bolero", 2), saved_rhythm("bolero", 2, "polka", 3),
+  ])
 }
 
 test "a saved logbook can't pair a moon with itself, or have a rhythm of 1:1" {
-  sound = saved_entry("bolero", "polka", 3, 2)
-  impossible = each(saved_entry("jig", "jig", 2, 1), saved_entry("jig", "reel", 1, 1))
-  expect can_read([sound, saved_entry("pavane", "samba", 2, 1)])
+  sound = saved_rhythm("polka", 3, "bolero", 2)
+  impossible = each(saved_rhythm("jig", 2, "jig", 1), saved_rhythm("reel", 1, "jig", 1))
+  expect can_read([sound, saved_rhythm("samba", 2, "pavane", 1)])
   expect not can_read([impossible]) and not can_read([sound, impossible])
 }
 
@@ -82,12 +75,12 @@ test "all that's logged late in one visit is still there at the start of the nex
 }
 
 test "a saved entry of each kind is kept, and the false one among them is left out" {
-  saved = `{"entries":[`
-    + `{"relationship":{"home":"jig","partner":"reel","bond":"horseshoe"},"day":144},`
-    + `{"relationship":{"home":"bolero","partner":"conga","bond":{"tadpole":"ahead"}},"day":145},`
-    + `{"relationship":{"home":"bolero","partner":"galop","bond":{"tadpole":"ahead"}},"day":146},`
-    + saved_entry("polka", "bolero", 2, 3)
-    + "]}"
+  saved = saved_logbook([
+    saved_horseshoe("reel", "jig", day: 144),
+    saved_tadpole("conga", "ahead", "bolero", day: 145),
+    saved_tadpole("galop", "ahead", "bolero", day: 146),
+    saved_rhythm("bolero", 2, "polka", 3, day: 150),
+  ])
   expect from_saved(saved, Sky().record) is some(salvage)
     and salvage.book.entries.map(entry => entry.day) == [144, 146, 150]
     and salvage.left_out == 1
@@ -95,18 +88,18 @@ test "a saved entry of each kind is kept, and the false one among them is left o
 
 // `pair` tells apart the pairs of the sound entries, and is none for the rest.
 table Specimen | pair: Int? | text: Text {
-  polka        | 1          | saved_entry("bolero", "polka", 3, 2)
-  from_polka   | 1          | saved_entry("polka", "bolero", 2, 3)
-  tango        | 2          | saved_entry("bolero", "tango", 1, 2)
-  samba        | 3          | saved_entry("pavane", "samba", 2, 1)
-  untrue       | none       | saved_entry("bolero", "polka", 2, 3)
-  unreduced    | none       | saved_entry("bolero", "polka", 6, 4)
-  too_large    | none       | saved_entry("pavane", "bolero", 11, 3)
-  no_laps      | none       | saved_entry("pavane", "samba", 0, 1)
-  lap_for_lap  | none       | saved_entry("jig", "reel", 1, 1)
-  unknown      | none       | saved_entry("waltz", "foxtrot", 5, 4)
-  itself       | none       | saved_entry("jig", "jig", 2, 1)
-  undated      | none       | saved_entry("pavane", "samba", 2, 1).replace("day", "when")
+  polka        | 1          | saved_rhythm("polka", 3, "bolero", 2)
+  from_polka   | 1          | saved_rhythm("bolero", 2, "polka", 3)
+  tango        | 2          | saved_rhythm("tango", 1, "bolero", 2)
+  samba        | 3          | saved_rhythm("samba", 2, "pavane", 1)
+  untrue       | none       | saved_rhythm("polka", 2, "bolero", 3)
+  unreduced    | none       | saved_rhythm("polka", 6, "bolero", 4)
+  too_large    | none       | saved_rhythm("bolero", 11, "pavane", 3)
+  no_laps      | none       | saved_rhythm("samba", 0, "pavane", 1)
+  lap_for_lap  | none       | saved_rhythm("reel", 1, "jig", 1)
+  unknown      | none       | saved_rhythm("foxtrot", 5, "waltz", 4)
+  itself       | none       | saved_rhythm("jig", 2, "jig", 1)
+  undated      | none       | saved_rhythm("samba", 2, "pavane", 1).replace("day", "when")
   number       | none       | "1e999"
   null         | none       | "null"
   deep         | none       | "[".repeat(200) + "]".repeat(200)
@@ -126,8 +119,8 @@ test "any mix of entries keeps each pair's first sound one, and counts the rest"
     }
   }
 
-  expect from_saved(saved_list(written), Sky().record) is some(salvage)
-    and json.encode(salvage.book) == saved_list(kept)
+  expect from_saved(saved_logbook(written), Sky().record) is some(salvage)
+    and json.encode(salvage.book) == saved_logbook(kept)
     and salvage.left_out == written.size - kept.size
 }
 
@@ -143,7 +136,7 @@ fn logbook_from(mix: [Specimen], first_day: Int, record: Record) -> Logbook {
     written.push(specimen.text.replace("150", "{first_day - at}"))
   }
 
-  from_saved(saved_list(written), record)?.book else panic("the list can't be read")
+  from_saved(saved_logbook(written), record)?.book else panic("the list can't be read")
 }
 
 test "erased entries come back in order, under the newer ones, unless their pair is logged again" {
@@ -234,10 +227,10 @@ test "however tabs log, erase and undo, each pair's latest entry stays, in the o
 
 test "a damaged number of the last erasing costs no entry, and doesn't stop the next erasing" {
   damage = each(`"x"`, "-1", "1e999", "9223372036854775807", "null")
-  sound = saved_entry("bolero", "polka", 3, 2)
-  saved = saved_list([sound]).replace("]}", `],"last_erased":` + damage + "}")
+  sound = saved_rhythm("polka", 3, "bolero", 2)
+  saved = saved_logbook([sound]).replace("]}", `],"last_erased":` + damage + "}")
   salvage = from_saved(saved, Sky().record) else panic("the list can't be read")
-  expect json.encode(salvage.book) == saved_list([sound]) and salvage.left_out == 0
+  expect json.encode(salvage.book) == saved_logbook([sound]) and salvage.left_out == 0
   var book = salvage.book
   expect book.erase(1000).entries.map(entry => entry.first_erased) == [1000]
 }
@@ -245,7 +238,7 @@ test "a damaged number of the last erasing costs no entry, and doesn't stop the 
 test "a sound saved entry is kept just if its day is 144 or later" (days_after_first: Int) {
   set_time_limit(120s)
   day = days_after_first.checked_add(144) else Int.max_value()
-  saved = saved_list([saved_entry("bolero", "polka", 3, 2).replace("150", "{day}")])
+  saved = saved_logbook([saved_rhythm("polka", 3, "bolero", 2, day: day)])
   salvage = from_saved(saved, Sky().record) else panic("the list can't be read")
   expect (salvage.book.entries.map(entry => entry.day), salvage.left_out)
     == if days_after_first >= 0 { ([day], 0) } else { ([], 1) }
