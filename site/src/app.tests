@@ -1,6 +1,6 @@
 import test_tabs { BrowserTab, becomes_true, css, open_blank_tab, wait }
 import ./helpers {
-  chosen, click_each, click_sky, color_from_middle, day, distances, open_page, text_of,
+  chosen, click_each, click_sky, color_from_middle, day, distances, open_page, pinch, text_of,
 }
 import ./rules/vector { Vector }
 
@@ -184,12 +184,7 @@ test "a visitor who taps the sky and zooms sees the same motion" {
     wait(500ms)
     linger_on_each(tab, ["Show all"])
 
-    tab.finger_down(css("#sky"), 448.0, 701.0)
-    tab.finger_down(css("#sky"), 448.0, 600.0, finger: 2)
-    tab.finger_move(css("#sky"), 448.0, 500.0, finger: 2)
-    wait(1s)
-    tab.finger_up(finger: 2)
-    tab.finger_up()
+    pinch(tab, rest: (448.0, 701.0), from: (448.0, 600.0), to: (448.0, 500.0), hold: 1s)
     linger_on_each(tab, ["Show all"])
   })
 }

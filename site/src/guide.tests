@@ -1,5 +1,5 @@
 import test_tabs { BrowserTab, css, role }
-import ./helpers { click_each, open_page, text_of }
+import ./helpers { chosen, chosen_moons, click_each, open_page, text_of }
 
 with test_tabs
 
@@ -24,7 +24,7 @@ test "each moon says how much it has left to find" {
 test "a visitor who would see only a circle is offered the other moon" {
   tab = open_page()
   click_each(tab, ["Stand on Polka", "Watch Bolero", "Change places"])
-  expect text_of(tab, ".moons [aria-pressed=true]") == "Bolero|Polka"
+  expect chosen(tab) == "Bolero|Polka"
   expect not tab.is_visible("Change places")
 }
 
@@ -50,7 +50,7 @@ test "the focus stays in the page when a button goes as it's pressed" {
 
 // Names the pair as a visitor would, from the lap counts.
 fn name_the_pair(tab: BrowserTab) {
-  moons = tab.texts(css(".moons [aria-pressed=true]"))
+  moons = chosen_moons(tab)
   laps = tab.texts(css(".laps b")).filter_map(count => count.to_float())
   if laps[0].is_near(laps[1], 1.0) { return name_the_shared_orbit(tab) }
   for home_laps in 1..=9 {
@@ -91,7 +91,7 @@ test "following the leads fills the logbook" {
 fn take_leads(tab: BrowserTab, count: Int) -> List<Text> {
   List.filled_by(count, _ => {
     tab.click("Give me a lead")
-    tab.texts(css(".moons [aria-pressed=true]")).sorted().join(" ")
+    chosen_moons(tab).sorted().join(" ")
   })
 }
 

@@ -1,4 +1,4 @@
-import test_tabs { BrowserTab, css, becomes_true, open_blank_tab }
+import test_tabs { BrowserTab, becomes_true, css, open_blank_tab, wait }
 import ./rules/moons { Moon }
 
 const digits = ascii_set("0123456789")
@@ -23,6 +23,11 @@ pub fn click_each(tab: BrowserTab, buttons: [Str]) {
   for button in buttons { tab.click(button) }
 }
 
+// These two take their arguments in the order of the entry's sentence.
+pub fn log_horseshoe(tab: BrowserTab, partner: Str, home: Str) {
+  click_each(tab, ["Stand on {home}", "Watch {partner}", "Horseshoe", "Log it"])
+}
+
 pub fn log_rhythm(tab: BrowserTab, partner: Str, partner_laps: Int, home: Str, home_laps: Int) {
   tab.click("Stand on {home}")
   tab.click("Watch {partner}")
@@ -42,6 +47,11 @@ pub fn listed(tab: BrowserTab) -> Text {
 
 pub fn erase(tab: BrowserTab) {
   click_each(tab, [css(".tally"), "Start a new logbook", "Erase"])
+}
+
+pub fn reload_with(tab: BrowserTab, saved: Str) {
+  tab.store(:local, "logbook", saved)
+  tab.reload()
 }
 
 // The saved logbook, less the numbers of its erasings, which depend on the time.
@@ -91,7 +101,27 @@ pub fn click_sky(tab: BrowserTab, right: F64, down: F64) {
   tab.pointer_up()
 }
 
-pub fn chosen(tab: BrowserTab) -> Text { text_of(tab, ".moons [aria-pressed=true]") }
+// One finger rests on the sky while another slides across it. Each place is in pixels from the
+// sky's top left corner. `hold` is how long the fingers then stay down.
+pub fn pinch(
+  tab: BrowserTab,
+  rest: (F64, F64),
+  from: (F64, F64),
+  to: (F64, F64),
+  hold: Duration? = none,
+) {
+  tab.finger_down(css("#sky"), rest.0, rest.1)
+  tab.finger_down(css("#sky"), from.0, from.1, finger: 2)
+  tab.finger_move(css("#sky"), to.0, to.1, finger: 2)
+  if hold is some(time) { wait(time) }
+  tab.finger_up(finger: 2)
+  tab.finger_up()
+}
+
+// The moon that she stands on, and then the one that she watches.
+pub fn chosen_moons(tab: BrowserTab) -> List<Text> { tab.texts(css(".moons [aria-pressed=true]")) }
+
+pub fn chosen(tab: BrowserTab) -> Text { chosen_moons(tab).join("|") }
 
 // Where every moon is, as measured from Hora.
 pub fn distances(tab: BrowserTab) -> List<Text> {

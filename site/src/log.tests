@@ -1,34 +1,30 @@
 import test_tabs { BrowserTab, css, wait }
 import ./helpers {
-  chosen, click_each, clock, day, finish_trip, go_to_day, log_rhythm, open_page, open_paused,
-  text_of,
+  chosen, click_each, clock, day, finish_trip, go_to_day, listed, log_horseshoe, log_rhythm,
+  open_page, open_paused, reload_with, text_of,
 }
 import ./rules/saved_text { saved_horseshoe, saved_logbook }
 
 with test_tabs
 
-fn entries(tab: BrowserTab) -> Text {
-  tab.click(css(".tally"))
-  text_of(tab, ".entries span > span")
-}
-
 test "the logbook lists what's been credited, newest first, and can show it again" {
   tab = open_page()
-  expect entries(tab) == "" and text_of(tab, ".tally") == "0 of 17"
+  expect listed(tab) == "" and text_of(tab, ".tally") == "0 of 17"
   click_each(tab, ["Observe", "Stand on Jig", "Watch Reel", "Horseshoe"])
   tab.double_click("Log it")
   log_rhythm(tab, "Waltz", 5, "Pavane", 3)
   log_rhythm(tab, "Minuet", 5, "Pavane", 3)
   expect text_of(tab, ".tally") == "2 of 17"
-  expect entries(tab)
-    == "Minuet makes 5 laps to Pavane's 3.|Reel trades lanes with Jig each time that they meet."
+  expect listed(tab)
+    == "Minuet makes 5 laps to Pavane's 3.|Day 144|"
+      + "Reel trades lanes with Jig each time that they meet.|Day 144"
 
   // The sketch has Minuet's trail, and Pavane as its pin.
   expect tab.attribute(css(".entries li:first-child polyline"), "stroke") == "#e59bff"
   expect tab.attribute(css(".entries li:first-child circle:last-child"), "fill") == "#a3a8ff"
 
   tab.click(css(".entries button", showing: "Horseshoe"))
-  expect text_of(tab, ".moons [aria-pressed=true]") == "Jig|Reel"
+  expect chosen(tab) == "Jig|Reel"
 }
 
 test "each entry keeps the day on which it was judged, and a refusal leaves what's saved alone" {
@@ -44,7 +40,8 @@ test "each entry keeps the day on which it was judged, and a refusal leaves what
   log_rhythm(tab, "Waltz", 2, "Samba", 3)
   expect day(tab) == 160
   tab.reload()
-  expect entries(tab) == "Waltz makes 2 laps to Samba's 3.|Polka makes 3 laps to Bolero's 2."
+  expect listed(tab)
+    == "Waltz makes 2 laps to Samba's 3.|Day 160|Polka makes 3 laps to Bolero's 2.|Day 144"
   expect text_of(tab, ".entries small") == "Day 160 · See it again|Day 144 · See it again"
 }
 
@@ -52,19 +49,19 @@ test "two tabs that log at once keep each other's entries, and don't repeat a pa
   set_time_limit(120s)
   (first, second) = (open_page(browser: "one"), open_page(browser: "other"))
   log_rhythm(first, "Samba", 2, "Pavane", 1)
-  click_each(first, ["Stand on Jig", "Watch Reel", "Horseshoe", "Log it"])
+  log_horseshoe(first, "Reel", "Jig")
 
   // The second tab's storage changes under it, before it has heard.
   click_each(second, ["Stand on Reel", "Watch Jig", "Horseshoe"])
   second.store(:local, "logbook", first.stored(:local, "logbook"), is_heard: false)
   second.click("Log it")
-  expect entries(second) == entries(first) and text_of(second, ".tally") == "2 of 17"
+  expect listed(second) == listed(first) and text_of(second, ".tally") == "2 of 17"
 }
 
 test "the logbook is erased only if the visitor confirms it" {
   tab = open_page()
-  click_each(tab, ["Stand on Jig", "Watch Reel", "Horseshoe", "Log it", css(".tally")])
-  click_each(tab, ["Start a new logbook", "Cancel"])
+  log_horseshoe(tab, "Reel", "Jig")
+  click_each(tab, [css(".tally"), "Start a new logbook", "Cancel"])
   expect text_of(tab, ".tally") == "1 of 17"
   click_each(tab, ["Start a new logbook", "Erase"])
   tab.reload()
@@ -73,16 +70,14 @@ test "the logbook is erased only if the visitor confirms it" {
 
 test "a damaged logbook gives way to a new one" {
   tab = open_page()
-  tab.store(:local, "logbook", "[oops")
-  tab.reload()
-  click_each(tab, ["Stand on Jig", "Watch Reel", "Horseshoe", "Log it"])
+  reload_with(tab, "[oops")
+  log_horseshoe(tab, "Reel", "Jig")
   expect text_of(tab, ".tally") == "1 of 17"
 }
 
 test "a visitor whose logbook can't be read is told so, until she has started another" {
   tab = open_page()
-  tab.store(:local, "logbook", "[oops")
-  tab.reload()
+  reload_with(tab, "[oops")
   expect text_of(tab, ".desk [role=alert]")
     == "Your saved logbook can't be read. The next relationship that you log will replace it."
   log_rhythm(tab, "Polka", 3, "Bolero", 2)
@@ -105,33 +100,32 @@ test "however one entry is damaged, another never vanishes without a word" {
     saved.replace("minuet", "polka").replace("waltz", "bolero"),
     saved.replace(":5", ":8"),
   ] {
-    tab.store(:local, "logbook", damaged)
-    tab.reload()
-    is_kept = entries(tab) == "Polka makes 3 laps to Bolero's 2."
-    expect is_kept == (damaged != cut_short) and tab.is_visible(css(".desk [role=alert]"))
+    reload_with(tab, damaged)
+    kept = if damaged == cut_short { "" } else { "Polka makes 3 laps to Bolero's 2.|Day 144" }
+    expect listed(tab) == kept and tab.is_visible(css(".desk [role=alert]"))
   }
 }
 
 test "a saved logbook that pairs a moon with itself is neither listed nor counted" {
   tab = open_page()
   tab.store(:local, "logbook", saved_logbook([saved_horseshoe("reel", "jig")]))
-  expect entries(tab) == "Reel trades lanes with Jig each time that they meet."
+  expect listed(tab) == "Reel trades lanes with Jig each time that they meet.|Day 150"
 
   // A page that's already open goes on showing the last logbook that it could read.
   tab.store(:local, "logbook", "[oops")
-  expect entries(tab) == "Reel trades lanes with Jig each time that they meet."
+  expect listed(tab) == "Reel trades lanes with Jig each time that they meet.|Day 150"
 
   tab.store(:local, "logbook", saved_logbook([saved_horseshoe("jig", "jig")]))
-  expect entries(tab) == "" and tab.is_visible("1 saved entry was left out of your logbook.")
+  expect listed(tab) == "" and tab.is_visible("1 saved entry was left out of your logbook.")
   tab.reload()
-  expect entries(tab) == "" and text_of(tab, ".tally") == "0 of 17"
+  expect listed(tab) == "" and text_of(tab, ".tally") == "0 of 17"
 }
 
 test "a saved pair that isn't one of the seventeen is neither listed nor counted" {
   tab = open_page()
   tab.store(:local, "logbook", saved_logbook([saved_horseshoe("hora", "jig")]))
   log_rhythm(tab, "Samba", 2, "Pavane", 1)
-  expect entries(tab) == "Samba makes 2 laps to Pavane's 1."
+  expect listed(tab) == "Samba makes 2 laps to Pavane's 1.|Day 144"
   expect text_of(tab, ".tally") == "1 of 17"
 }
 
@@ -143,7 +137,7 @@ test "a saved name that the angles don't bear out isn't credited, and doesn't us
   expect text_of(tab, ".tally") == "0 of 17"
   log_rhythm(tab, "Polka", 3, "Bolero", 2)
   tab.reload()
-  expect entries(tab) == "Polka makes 3 laps to Bolero's 2."
+  expect listed(tab) == "Polka makes 3 laps to Bolero's 2.|Day 144"
   expect tab.stored(:local, "logbook.replaced") == wrong
 }
 
@@ -151,10 +145,10 @@ test "entries are dated by the time shown, stay in the order of logging, and off
   set_time_limit(120s)
   tab = open_paused()
   go_to_day(tab, 500)
-  click_each(tab, ["Stand on Jig", "Watch Reel", "Horseshoe", "Log it"])
+  log_horseshoe(tab, "Reel", "Jig")
   go_to_day(tab, 150)
   log_rhythm(tab, "Polka", 3, "Bolero", 2)
-  expect text_of(tab, ".tally") == "2 of 17" and entries(tab).starts_with("Polka makes")
+  expect text_of(tab, ".tally") == "2 of 17" and listed(tab).starts_with("Polka makes")
   expect text_of(tab, ".entries small") == "Day 150 · See it again|Day 500 · See it again"
   tab.click(css(".entries button", showing: "Horseshoe"))
   expect chosen(tab) == "Jig|Reel" and clock(tab) == "Day 150, 00:00"
@@ -182,7 +176,8 @@ test "an entry whose day is out of range is kept, and offers no trip until that 
     (2001, ""),
   ] {
     tab.store(:local, "logbook", saved_logbook([saved_horseshoe("reel", "jig", day: logged_on)]))
-    expect entries(tab) == "Reel trades lanes with Jig each time that they meet."
+    expect listed(tab)
+      == "Reel trades lanes with Jig each time that they meet.|Day {logged_on.with_commas()}"
     expect text_of(tab, ".entries [form]") == offer
   }
 

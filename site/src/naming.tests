@@ -1,5 +1,5 @@
 import test_tabs { BrowserTab, css, wait }
-import ./helpers { click_each, log_rhythm, open_page, text_of }
+import ./helpers { click_each, log_horseshoe, log_rhythm, open_page, text_of }
 
 with test_tabs
 
@@ -146,7 +146,7 @@ test "a wrong rhythm of slow moons is refused for slipping, and not for want of 
 
 test "each wrong name gets its own reason, which goes when the name is changed" {
   tab = open_page()
-  click_each(tab, ["Stand on Bolero", "Watch Conga", "Horseshoe", "Log it"])
+  log_horseshoe(tab, "Conga", "Bolero")
   expect text_of(tab, ".objection") == "Conga doesn't swing far enough there and back for that."
   tab.click("Rhythm")
   expect text_of(tab, ".objection") == ""
@@ -161,7 +161,7 @@ test "each wrong name gets its own reason, which goes when the name is changed" 
 
 test "a logged pair can't be logged again from its other moon, even after a reload" {
   tab = open_page()
-  click_each(tab, ["Stand on Jig", "Watch Reel", "Horseshoe", "Log it"])
+  log_horseshoe(tab, "Reel", "Jig")
   tab.reload()
   click_each(tab, ["Stand on Reel", "Watch Jig"])
   expect text_of(tab, ".credit h3") == "Horseshoe" and not tab.is_visible("Log it")

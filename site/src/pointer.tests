@@ -1,12 +1,11 @@
 import test_tabs { css, wait }
-import ./helpers { chosen, click_each, click_sky, color_from_middle, open_page }
+import ./helpers { chosen, click_each, click_sky, color_from_middle, open_page, open_paused, pinch }
 import ./rules/sky { Sky }
 
 with test_tabs
 
 test "a click on an orbit stands on its moon, and a click on a figure watches its moon" {
-  tab = open_page()
-  tab.click("Pause")
+  tab = open_paused()
   wait(1s)
   click_sky(tab, 420.0, -300.0)
   expect chosen(tab) == ""
@@ -42,8 +41,7 @@ test "from the surface, a click picks a moon that's in sight, and not one behind
 }
 
 test "a touch that's interrupted picks nothing, and the next one works" {
-  tab = open_page()
-  tab.click("Pause")
+  tab = open_paused()
   wait(1s)
   tab.finger_down(css("#sky"), 448.0, 701.0)
   tab.cancel_touch()
@@ -66,14 +64,9 @@ test "the view zooms out until it shows every moon, and choosing a moon fits it 
 }
 
 test "a pinch zooms, and doesn't pick the orbit that it began on" {
-  tab = open_page()
-  tab.click("Pause")
+  tab = open_paused()
   wait(1s)
   expect tab.is_disabled("Zoom out")
-  tab.finger_down(css("#sky"), 448.0, 701.0)
-  tab.finger_down(css("#sky"), 448.0, 600.0, finger: 2)
-  tab.finger_move(css("#sky"), 448.0, 500.0, finger: 2)
-  tab.finger_up(finger: 2)
-  tab.finger_up()
+  pinch(tab, rest: (448.0, 701.0), from: (448.0, 600.0), to: (448.0, 500.0))
   expect tab.is_enabled("Zoom out") and chosen(tab) == ""
 }

@@ -1,6 +1,8 @@
 // What the page makes of a saved logbook that has been damaged.
 import test_tabs { BrowserTab, css }
-import ./helpers { click_each, erase, listed, log_rhythm, open_page, saved_entries, text_of }
+import ./helpers {
+  click_each, erase, listed, log_rhythm, open_page, reload_with, saved_entries, text_of,
+}
 import ./rules/saved_text {
   saved_horseshoe, saved_logbook, saved_minuet, saved_polka, saved_rhythm, saved_samba,
 }
@@ -8,11 +10,6 @@ import ./rules/saved_text {
 with test_tabs
 
 const one_left_out = "1 saved entry was left out of your logbook."
-
-fn reload_with(tab: BrowserTab, saved: Str) {
-  tab.store(:local, "logbook", saved)
-  tab.reload()
-}
 
 fn tally_and_notice(tab: BrowserTab) -> (Text, Text) {
   (text_of(tab, ".tally"), text_of(tab, ".desk [role=alert]"))
@@ -89,7 +86,7 @@ test "the notice outlasts a refusal, which saves nothing, and goes when the logb
   log_rhythm(tab, "Minuet", 3, "Waltz", 2)
   expect tally_and_notice(tab) == ("1 of 17", one_left_out)
   expect tab.stored(:local, "logbook") == edited
-  click_each(tab, [css(".tally"), "Start a new logbook", "Erase"])
+  erase(tab)
   expect tally_and_notice(tab) == ("0 of 17", "")
   expect tab.stored(:local, "logbook.replaced") == edited
 }

@@ -1,8 +1,8 @@
 // What's in sight once the visitor has picked a pair, or erased her logbook.
 import test_tabs { BoundingBox, BrowserTab, css, open_blank_tab, wait }
 import ./helpers {
-  chosen, click_each, click_sky, color_from_middle, erase, go_to_day, log_rhythm, open_page,
-  saved_entries, text_of,
+  chosen, click_each, click_sky, color_from_middle, erase, go_to_day, log_horseshoe, log_rhythm,
+  open_page, saved_entries, text_of,
 }
 import ./rules/sky { Sky }
 import ./rules/survey
@@ -81,7 +81,8 @@ test "the panel stays put for the grids of moons, and for a lead whose form alre
 test "an entry in the logbook brings its name into sight" {
   set_time_limit(120s)
   tab = open_at(390, 844)
-  click_each(tab, ["Stand on Jig", "Watch Reel", "Horseshoe", "Log it", css(".tally")])
+  log_horseshoe(tab, "Reel", "Jig")
+  tab.click(css(".tally"))
   tab.click(css(each(".entries .plate", ".entries [form]")))
   expect can_name(tab, last: ".credit h3")
 }
@@ -124,7 +125,7 @@ fn log_everything(tab: BrowserTab) {
     if chosen(tab).ends_with("|{partner}") { tab.click("Watch {partner}") }
     match found.bond {
       :rhythm(ratio) => log_rhythm(tab, partner, ratio.partner, home, ratio.home)
-      :horseshoe => click_each(tab, ["Stand on {home}", "Watch {partner}", "Horseshoe", "Log it"])
+      :horseshoe => log_horseshoe(tab, partner, home)
       :tadpole(side) => {
         click_each(tab, ["Stand on {home}", "Watch {partner}", "Tadpole"])
         tab.type("Side", side.name)

@@ -1,8 +1,8 @@
 // Taking back "Start a new logbook".
 import test_tabs { BrowserTab, css, wait }
 import ./helpers {
-  chosen, click_each, clock, erase, go_to_day, listed, log_rhythm, open_paused, saved_entries,
-  text_of,
+  chosen, click_each, clock, erase, go_to_day, listed, log_horseshoe, log_rhythm, open_paused,
+  saved_entries, text_of,
 }
 
 with test_tabs
@@ -10,10 +10,6 @@ with test_tabs
 const horseshoe = "Reel trades lanes with Jig each time that they meet."
 const polka = "Polka makes 3 laps to Bolero's 2."
 const samba = "Samba makes 2 laps to Pavane's 1."
-
-fn log_horseshoe(tab: BrowserTab) {
-  click_each(tab, ["Stand on Jig", "Watch Reel", "Horseshoe", "Log it"])
-}
 
 fn tally_and_offer(tab: BrowserTab) -> (Text, Bool) {
   tab.click(css(".tally"))
@@ -26,7 +22,7 @@ test "undoing brings back each entry as it was, and leaves the clock and the vie
   expect tally_and_offer(tab) == ("0 of 17", false)
   tab.click("Observe")
   go_to_day(tab, 500)
-  log_horseshoe(tab)
+  log_horseshoe(tab, "Reel", "Jig")
   go_to_day(tab, 150)
   log_rhythm(tab, "Polka", 3, "Bolero", 2)
   saved = tab.stored(:local, "logbook")
@@ -50,7 +46,7 @@ test "undoing brings back each entry as it was, and leaves the clock and the vie
 test "what was logged since stays as the newest, and the ticks and the leads follow" {
   set_time_limit(120s)
   tab = open_paused()
-  log_horseshoe(tab)
+  log_horseshoe(tab, "Reel", "Jig")
   log_rhythm(tab, "Minuet", 5, "Pavane", 3)
   erase(tab)
   go_to_day(tab, 200)
@@ -73,12 +69,13 @@ test "what was logged since stays as the newest, and the ticks and the leads fol
 test "a pair that has been logged again, from either moon, keeps its newer entry" {
   set_time_limit(120s)
   tab = open_paused()
-  log_horseshoe(tab)
+  log_horseshoe(tab, "Reel", "Jig")
   log_rhythm(tab, "Polka", 3, "Bolero", 2)
   erase(tab)
   go_to_day(tab, 200)
   (home, partner) = each(("Jig", "Reel"), ("Reel", "Jig"))
-  click_each(tab, ["Observe", "Stand on {home}", "Watch {partner}", "Horseshoe", "Log it"])
+  tab.click("Observe")
+  log_horseshoe(tab, partner, home)
   click_each(tab, [css(".tally"), "Undo erase"])
   expect tally_and_offer(tab) == ("2 of 17", false)
   expect listed(tab)
@@ -88,7 +85,7 @@ test "a pair that has been logged again, from either moon, keeps its newer entry
 test "only the latest erasing can be undone, and one that's canceled doesn't count" {
   set_time_limit(120s)
   tab = open_paused()
-  log_horseshoe(tab)
+  log_horseshoe(tab, "Reel", "Jig")
   erase(tab)
   tab.click("Observe")
   log_rhythm(tab, "Polka", 3, "Bolero", 2)
@@ -103,7 +100,7 @@ test "only the latest erasing can be undone, and one that's canceled doesn't cou
 
 test "a reload ends the offer" {
   tab = open_paused()
-  log_horseshoe(tab)
+  log_horseshoe(tab, "Reel", "Jig")
   erase(tab)
   expect tally_and_offer(tab) == ("0 of 17", true)
   tab.reload()
@@ -112,7 +109,7 @@ test "a reload ends the offer" {
 
 test "leaving the page ends the offer, even if the browser keeps the page, and hiding it doesn't" {
   tab = open_paused()
-  log_horseshoe(tab)
+  log_horseshoe(tab, "Reel", "Jig")
   erase(tab)
   tab.hide()
   wait(10m)
@@ -125,7 +122,7 @@ test "leaving the page ends the offer, even if the browser keeps the page, and h
 test "only the tab that erased makes the offer, and its undo keeps the other's entry" {
   set_time_limit(120s)
   (first, second) = (open_paused(), open_paused())
-  log_horseshoe(first)
+  log_horseshoe(first, "Reel", "Jig")
   erase(first)
   expect tally_and_offer(second) == ("0 of 17", false)
   second.click("Observe")
@@ -140,7 +137,7 @@ test "only the tab that erased makes the offer, and its undo keeps the other's e
 test "two tabs that have both erased can each undo their own erasing" {
   set_time_limit(120s)
   (first, second) = (open_paused(), open_paused())
-  log_horseshoe(first)
+  log_horseshoe(first, "Reel", "Jig")
   erase(first)
   log_rhythm(second, "Samba", 2, "Pavane", 1)
   erase(second)
@@ -157,10 +154,10 @@ test "whichever tab undoes first, a pair keeps the entry that was logged later" 
   set_time_limit(120s)
   (a, b) = (open_paused(), open_paused())
   go_to_day(a, 500)
-  log_horseshoe(a)
+  log_horseshoe(a, "Reel", "Jig")
   erase(a)
   go_to_day(b, 200)
-  click_each(b, ["Stand on Reel", "Watch Jig", "Horseshoe", "Log it"])
+  log_horseshoe(b, "Jig", "Reel")
   erase(b)
   undo_in_both(a, b, each(true, false))
   later = "Jig trades lanes with Reel each time that they meet.|Day 200"
@@ -176,7 +173,7 @@ test "whichever tab undoes first, the entries are in the order of logging" {
   set_time_limit(120s)
   (a, b) = (open_paused(), open_paused())
   go_to_day(a, 500)
-  log_horseshoe(a)
+  log_horseshoe(a, "Reel", "Jig")
   erase(a)
   go_to_day(b, 200)
   log_rhythm(b, "Samba", 2, "Pavane", 1)

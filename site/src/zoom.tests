@@ -1,7 +1,7 @@
 // Zooming in on the moon where she stands, in the Turning view.
 import test_tabs { BrowserTab, css, wait }
 import ./helpers {
-  chosen, click_each, click_sky, clock, color_from_middle, day, open_paused, text_of,
+  chosen, click_each, click_sky, clock, color_from_middle, day, open_paused, pinch, text_of,
 }
 import ./rules/moons { Moon }
 
@@ -50,11 +50,7 @@ test "the wheel and a pinch close in on her moon too" {
   if each(true, false) {
     for _ in 0..8 { tab.scroll_by(css("#sky"), 0.0, -200.0) }
   } else {
-    tab.finger_down(css("#sky"), 100.0, 400.0)
-    tab.finger_down(css("#sky"), 150.0, 400.0, finger: 2)
-    tab.finger_move(css("#sky"), 400.0, 400.0, finger: 2)
-    tab.finger_up(finger: 2)
-    tab.finger_up()
+    pinch(tab, rest: (100.0, 400.0), from: (150.0, 400.0), to: (400.0, 400.0))
   }
 
   wait(3s)
