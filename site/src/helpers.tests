@@ -45,6 +45,12 @@ pub fn listed(tab: BrowserTab) -> Text {
   text_of(tab, ".entries :is(span > span, small)").replace(" · See it again", "")
 }
 
+pub const one_left_out = "1 saved entry was left out of your logbook."
+
+pub fn tally_and_notice(tab: BrowserTab) -> (Text, Text) {
+  (text_of(tab, ".tally"), text_of(tab, ".desk [role=alert]"))
+}
+
 pub fn erase(tab: BrowserTab) {
   click_each(tab, [css(".tally"), "Start a new logbook", "Erase"])
 }

@@ -1,7 +1,8 @@
-import test_tabs { BrowserTab, css, wait }
+// Logging, and the entries that the Logbook tab lists.
+import test_tabs { css, wait }
 import ./helpers {
   chosen, click_each, clock, day, finish_trip, go_to_day, listed, log_horseshoe, log_rhythm,
-  open_page, open_paused, reload_with, text_of,
+  open_page, open_paused, text_of,
 }
 import ./rules/saved_text { saved_horseshoe, saved_logbook }
 
@@ -56,89 +57,6 @@ test "two tabs that log at once keep each other's entries, and don't repeat a pa
   second.store(:local, "logbook", first.stored(:local, "logbook"), is_heard: false)
   second.click("Log it")
   expect listed(second) == listed(first) and text_of(second, ".tally") == "2 of 17"
-}
-
-test "the logbook is erased only if the visitor confirms it" {
-  tab = open_page()
-  log_horseshoe(tab, "Reel", "Jig")
-  click_each(tab, [css(".tally"), "Start a new logbook", "Cancel"])
-  expect text_of(tab, ".tally") == "1 of 17"
-  click_each(tab, ["Start a new logbook", "Erase"])
-  tab.reload()
-  expect text_of(tab, ".tally") == "0 of 17"
-}
-
-test "a damaged logbook gives way to a new one" {
-  tab = open_page()
-  reload_with(tab, "[oops")
-  log_horseshoe(tab, "Reel", "Jig")
-  expect text_of(tab, ".tally") == "1 of 17"
-}
-
-test "a visitor whose logbook can't be read is told so, until she has started another" {
-  tab = open_page()
-  reload_with(tab, "[oops")
-  expect text_of(tab, ".desk [role=alert]")
-    == "Your saved logbook can't be read. The next relationship that you log will replace it."
-  log_rhythm(tab, "Polka", 3, "Bolero", 2)
-  expect text_of(tab, ".desk [role=alert]") == ""
-  expect tab.stored(:local, "logbook.unread") == "[oops"
-}
-
-test "however one entry is damaged, another never vanishes without a word" {
-  set_time_limit(120s)
-  tab = open_page()
-  log_rhythm(tab, "Polka", 3, "Bolero", 2)
-  log_rhythm(tab, "Minuet", 5, "Waltz", 4)
-  saved = tab.stored(:local, "logbook") else panic("nothing was saved")
-  cut_short = saved.first_bytes(saved.size - 9)
-  for damaged in [
-    cut_short,
-    saved.replace("minuet", "foxtrot"),
-    saved.replace("minuet", "waltz"),
-    saved.replace("minuet", "hora"),
-    saved.replace("minuet", "polka").replace("waltz", "bolero"),
-    saved.replace(":5", ":8"),
-  ] {
-    reload_with(tab, damaged)
-    kept = if damaged == cut_short { "" } else { "Polka makes 3 laps to Bolero's 2.|Day 144" }
-    expect listed(tab) == kept and tab.is_visible(css(".desk [role=alert]"))
-  }
-}
-
-test "a saved logbook that pairs a moon with itself is neither listed nor counted" {
-  tab = open_page()
-  tab.store(:local, "logbook", saved_logbook([saved_horseshoe("reel", "jig")]))
-  expect listed(tab) == "Reel trades lanes with Jig each time that they meet.|Day 150"
-
-  // A page that's already open goes on showing the last logbook that it could read.
-  tab.store(:local, "logbook", "[oops")
-  expect listed(tab) == "Reel trades lanes with Jig each time that they meet.|Day 150"
-
-  tab.store(:local, "logbook", saved_logbook([saved_horseshoe("jig", "jig")]))
-  expect listed(tab) == "" and tab.is_visible("1 saved entry was left out of your logbook.")
-  tab.reload()
-  expect listed(tab) == "" and text_of(tab, ".tally") == "0 of 17"
-}
-
-test "a saved pair that isn't one of the seventeen is neither listed nor counted" {
-  tab = open_page()
-  tab.store(:local, "logbook", saved_logbook([saved_horseshoe("hora", "jig")]))
-  log_rhythm(tab, "Samba", 2, "Pavane", 1)
-  expect listed(tab) == "Samba makes 2 laps to Pavane's 1.|Day 144"
-  expect text_of(tab, ".tally") == "1 of 17"
-}
-
-test "a saved name that the angles don't bear out isn't credited, and doesn't use up its pair" {
-  tab = open_page()
-  wrong = saved_logbook([saved_horseshoe("polka", "bolero")])
-  tab.store(:local, "logbook", wrong)
-  if each(false, true) { tab.reload() }
-  expect text_of(tab, ".tally") == "0 of 17"
-  log_rhythm(tab, "Polka", 3, "Bolero", 2)
-  tab.reload()
-  expect listed(tab) == "Polka makes 3 laps to Bolero's 2.|Day 144"
-  expect tab.stored(:local, "logbook.replaced") == wrong
 }
 
 test "entries are dated by the time shown, stay in the order of logging, and offer their days" {

@@ -1,5 +1,6 @@
+// Picking a moon on the sky, by a click or a touch.
 import test_tabs { css, wait }
-import ./helpers { chosen, click_each, click_sky, color_from_middle, open_page, open_paused, pinch }
+import ./helpers { chosen, click_each, click_sky, open_page, open_paused }
 import ./rules/sky { Sky }
 
 with test_tabs
@@ -49,24 +50,4 @@ test "a touch that's interrupted picks nothing, and the next one works" {
   tab.finger_down(css("#sky"), 448.0, 701.0)
   tab.finger_up()
   expect chosen(tab) == "Pavane"
-}
-
-test "the view zooms out until it shows every moon, and choosing a moon fits it again" {
-  tab = open_page()
-  click_each(tab, ["Pause", "Stand on Bolero"])
-
-  // Bolero is at 351 / 1.22 pixels when it's fitted, and two fifths of that when all is shown.
-  for (button, pixels) in [("Zoom out", 144), ("Show all", 115), ("Watch Polka", 288)] {
-    tab.click(button)
-    wait(3s)
-    expect color_from_middle(tab, 0, pixels) == "#ff9f5a"
-  }
-}
-
-test "a pinch zooms, and doesn't pick the orbit that it began on" {
-  tab = open_paused()
-  wait(1s)
-  expect tab.is_disabled("Zoom out")
-  pinch(tab, rest: (448.0, 701.0), from: (448.0, 600.0), to: (448.0, 500.0))
-  expect tab.is_enabled("Zoom out") and chosen(tab) == ""
 }

@@ -1,7 +1,8 @@
-// Zooming in on the moon where she stands, in the Turning view.
+// Zooming, by button, wheel or pinch.
 import test_tabs { BrowserTab, css, wait }
 import ./helpers {
-  chosen, click_each, click_sky, clock, color_from_middle, day, open_paused, pinch, text_of,
+  chosen, click_each, click_sky, clock, color_from_middle, day, open_page, open_paused, pinch,
+  text_of,
 }
 import ./rules/moons { Moon }
 
@@ -21,6 +22,26 @@ fn is_on_its_line(tab: BrowserTab, moon: Moon) -> Bool {
 fn press_and_settle(tab: BrowserTab, buttons: [Str]) {
   click_each(tab, buttons)
   wait(3s)
+}
+
+test "the view zooms out until it shows every moon, and choosing a moon fits it again" {
+  tab = open_page()
+  click_each(tab, ["Pause", "Stand on Bolero"])
+
+  // Bolero is at 351 / 1.22 pixels when it's fitted, and two fifths of that when all is shown.
+  for (button, pixels) in [("Zoom out", 144), ("Show all", 115), ("Watch Polka", 288)] {
+    tab.click(button)
+    wait(3s)
+    expect color_from_middle(tab, 0, pixels) == "#ff9f5a"
+  }
+}
+
+test "a pinch zooms, and doesn't pick the orbit that it began on" {
+  tab = open_paused()
+  wait(1s)
+  expect tab.is_disabled("Zoom out")
+  pinch(tab, rest: (448.0, 701.0), from: (448.0, 600.0), to: (448.0, 500.0))
+  expect tab.is_enabled("Zoom out") and chosen(tab) == ""
 }
 
 test "zooming in at a close pass keeps both moons on the sky, and zooming back restores the view" {

@@ -1,8 +1,11 @@
-// Taking back "Start a new logbook".
+// Erasing the logbook by "Start a new logbook", and undoing that.
 import test_tabs { BrowserTab, css, wait }
 import ./helpers {
-  chosen, click_each, clock, erase, go_to_day, listed, log_horseshoe, log_rhythm, open_paused,
-  saved_entries, text_of,
+  chosen, click_each, clock, erase, go_to_day, listed, log_horseshoe, log_rhythm, one_left_out,
+  open_page, open_paused, reload_with, saved_entries, tally_and_notice, text_of,
+}
+import ./rules/saved_text {
+  saved_horseshoe, saved_logbook, saved_minuet, saved_polka, saved_rhythm, saved_samba,
 }
 
 with test_tabs
@@ -14,6 +17,16 @@ const samba = "Samba makes 2 laps to Pavane's 1."
 fn tally_and_offer(tab: BrowserTab) -> (Text, Bool) {
   tab.click(css(".tally"))
   (text_of(tab, ".tally"), tab.is_visible("Undo erase"))
+}
+
+test "the logbook is erased only if the visitor confirms it" {
+  tab = open_page()
+  log_horseshoe(tab, "Reel", "Jig")
+  click_each(tab, [css(".tally"), "Start a new logbook", "Cancel"])
+  expect text_of(tab, ".tally") == "1 of 17"
+  click_each(tab, ["Start a new logbook", "Erase"])
+  tab.reload()
+  expect text_of(tab, ".tally") == "0 of 17"
 }
 
 test "undoing brings back each entry as it was, and leaves the clock and the viewpoint alone" {
@@ -186,4 +199,73 @@ test "whichever tab undoes first, the entries are in the order of logging" {
   for tab in [a, b] {
     expect listed(tab) == "{polka}|Day 150|{samba}|Day 200|{horseshoe}|Day 500"
   }
+}
+
+test "an entry that was left out doesn't come back, and one whose day is out of range does" {
+  tab = open_page()
+  reload_with(tab, saved_logbook([saved_rhythm("polka", 3, "bolero", 2, day: 9000), "7"]))
+  expect tally_and_notice(tab) == ("1 of 17", one_left_out)
+  erase(tab)
+  tab.click("Undo erase")
+  expect tally_and_notice(tab) == ("1 of 17", "")
+  expect listed(tab) == "{polka}|Day 9,000"
+  expect tab.count(css(".entries [form]")) == 0
+  expect saved_entries(tab) == saved_logbook([saved_rhythm("polka", 3, "bolero", 2, day: 9000)])
+}
+
+test "an erasing and its undoing both allow for saves that this tab has yet to hear of" {
+  tab = open_page()
+  reload_with(tab, saved_logbook([saved_polka]))
+  tab.store(:local, "logbook", saved_logbook([saved_polka, saved_minuet]), is_heard: false)
+  erase(tab)
+  tab.store(:local, "logbook", saved_logbook([saved_samba, "7"]), is_heard: false)
+  tab.click("Undo erase")
+  expect saved_entries(tab) == saved_logbook([saved_polka, saved_minuet, saved_samba])
+  expect tally_and_notice(tab) == ("3 of 17", one_left_out)
+}
+
+test "an undo that can't be saved shows all the same, and the next save includes it" {
+  tab = open_page()
+  reload_with(tab, saved_logbook([saved_polka, saved_minuet]))
+  erase(tab)
+  tab.set_storage_full(true)
+  tab.click("Undo erase")
+  expect text_of(tab, ".tally") == "2 of 17" and saved_entries(tab) == saved_logbook([])
+  expect tab.screen().contains("Your changes couldn't be saved")
+  tab.set_storage_full(false)
+  tab.click("Observe")
+  log_rhythm(tab, "Samba", 2, "Pavane", 1)
+  expect saved_entries(tab)
+    == saved_logbook([saved_polka, saved_minuet, saved_rhythm("samba", 2, "pavane", 1, day: 144)])
+}
+
+test "after a failed save, erasing spares another tab's entry that it couldn't bring back" {
+  tab = open_page()
+  tab.set_storage_full(true)
+  log_rhythm(tab, "Polka", 3, "Bolero", 2)
+  tab.set_storage_full(false)
+  tab.store(:local, "logbook", saved_logbook([saved_samba]))
+  erase(tab)
+  expect tab.screen().contains("Your changes couldn't be saved")
+  tab.click("Undo erase")
+  expect listed(tab) == "{polka}|Day 144"
+  expect tab.stored(:local, "logbook") == saved_logbook([saved_samba])
+}
+
+test "a logbook that an earlier version saved keeps its order through an erasing and its undoing" {
+  set_time_limit(120s)
+  tab = open_page()
+  reload_with(tab, saved_logbook([
+    saved_horseshoe("reel", "jig", day: 500),
+    saved_rhythm("minuet", 5, "pavane", 3, day: 144),
+  ]))
+  tab.click("Pause")
+  expect tally_and_notice(tab) == ("2 of 17", "")
+  erase(tab)
+  tab.click("Observe")
+  log_rhythm(tab, "Polka", 3, "Bolero", 2)
+  click_each(tab, [css(".tally"), "Undo erase"])
+  tab.reload()
+  expect listed(tab)
+    == "{polka}|Day 144|Minuet makes 5 laps to Pavane's 3.|Day 144|{horseshoe}|Day 500"
 }
