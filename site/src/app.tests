@@ -1,6 +1,7 @@
 import test_tabs { BrowserTab, becomes_true, css, open_blank_tab, wait }
 import ./helpers {
-  chosen, click_each, click_sky, color_from_middle, day, distances, open_page, pinch, text_of,
+  chosen, click_each, click_sky, color_from_middle, day, distances, open_page, open_paused, pinch,
+  text_of,
 }
 import ./rules/vector { Vector }
 
@@ -63,6 +64,25 @@ test "picking a moon turns the view with it, and the moon then holds still" {
   tab.click("Pinned")
   wait(3s)
   expect color_from_middle(tab, 0, 0) == "#a3a8ff"
+}
+
+test "the caption says what each view shows" {
+  tab = open_paused()
+  expect text_of(tab, ".caption")
+    == "From above, twelve moons go round in dull circles. Pick one, and look again."
+  tab.click("Stand on Hora")
+  for (button, caption) in [
+    ("Pinned", "The view is pinned to Hora, so the planet seems to circle it."),
+    ("Surface", "You're on Hora, where the planet is always overhead."),
+    ("Walk to the far side", "You're on the far side of Hora, where the planet never rises."),
+    (
+      "Above",
+      "From above, they're only circles again. Nothing has changed but your point of view.",
+    ),
+  ] {
+    tab.click(button)
+    expect text_of(tab, ".caption") == caption
+  }
 }
 
 // Counts the times that Reel's green trail crosses a line going up (-1) or down (1) from the

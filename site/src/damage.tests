@@ -1,14 +1,17 @@
 // What the page makes of a saved logbook that has been damaged, and the notice that it gives.
 import test_tabs { css }
 import ./helpers {
-  erase, listed, log_horseshoe, log_rhythm, one_left_out, open_page, reload_with, tally_and_notice,
-  text_of,
+  click_each, erase, listed, log_horseshoe, log_rhythm, one_left_out, open_page, open_paused,
+  reload_with, tally_and_notice, text_of,
 }
 import ./rules/saved_text {
   saved_horseshoe, saved_logbook, saved_minuet, saved_polka, saved_rhythm, saved_samba,
 }
 
 with test_tabs
+
+const unreadable =
+  "Your saved logbook can't be read. The next relationship that you log will replace it."
 
 test "a damaged logbook gives way to a new one" {
   tab = open_page()
@@ -20,22 +23,25 @@ test "a damaged logbook gives way to a new one" {
 test "a visitor whose logbook can't be read is told so, until she has started another" {
   tab = open_page()
   reload_with(tab, "[oops")
-  expect text_of(tab, ".desk [role=alert]")
-    == "Your saved logbook can't be read. The next relationship that you log will replace it."
+  expect text_of(tab, ".desk [role=alert]") == unreadable
   log_rhythm(tab, "Polka", 3, "Bolero", 2)
   expect text_of(tab, ".desk [role=alert]") == ""
   expect tab.stored(:local, "logbook.unread") == "[oops"
+}
+
+test "a refusal leaves unreadable text where it is, and the visitor is still told" {
+  tab = open_paused()
+  reload_with(tab, "[oops")
+  log_horseshoe(tab, "Polka", "Hora")
+  expect text_of(tab, ".objection") != "" and tally_and_notice(tab) == ("0 of 17", unreadable)
+  expect tab.stored(:local, "logbook") == "[oops" and tab.stored(:local, "logbook.unread") is none
 }
 
 test "text that's cut short is refused whole, and text that's whole gets no notice" {
   tab = open_page()
   whole = saved_logbook([saved_polka, saved_minuet, saved_samba])
   reload_with(tab, whole.first_bytes(whole.size - 9))
-  expect tally_and_notice(tab)
-    == (
-      "0 of 17",
-      "Your saved logbook can't be read. The next relationship that you log will replace it.",
-    )
+  expect tally_and_notice(tab) == ("0 of 17", unreadable)
   reload_with(tab, whole)
   expect tally_and_notice(tab) == ("3 of 17", "")
 }
@@ -161,6 +167,28 @@ test "an entry from before day 144 is left out and doesn't use up its pair, and 
       + "Jig trades lanes with Reel each time that they meet.|Day 144"
 }
 
+// This spells out the saved text, since logbooks in visitors' browsers depend on its field names.
+test "an entry with a damaged erasing number is left out, and the sound numbers are saved again" {
+  tab = open_page()
+  horseshoe =
+    `{"relationship":{"home":"jig","partner":"reel","bond":"horseshoe"},"day":500,"first_erased":5}`
+  tadpole = `{"relationship":{"home":"bolero","partner":"galop","bond":{"tadpole":"ahead"}},`
+    + `"day":300,"first_erased":"x"}`
+  polka = `{"relationship":{"home":"bolero","partner":"polka",`
+    + `"bond":{"rhythm":{"partner":3,"home":2}}},"day":150}`
+  samba = `{"relationship":{"home":"pavane","partner":"samba",`
+    + `"bond":{"rhythm":{"partner":2,"home":1}}},"day":144}`
+  reload_with(tab, `{"entries":[` + [horseshoe, tadpole, polka].join(",") + `],"last_erased":9}`)
+  expect tally_and_notice(tab) == ("2 of 17", one_left_out)
+  expect listed(tab)
+    == "Polka makes 3 laps to Bolero's 2.|Day 150|"
+      + "Reel trades lanes with Jig each time that they meet.|Day 500"
+  click_each(tab, ["Pause", "Observe"])
+  log_rhythm(tab, "Samba", 2, "Pavane", 1)
+  expect tab.stored(:local, "logbook")
+    == `{"entries":[` + [horseshoe, polka, samba].join(",") + `],"last_erased":9}`
+}
+
 test "the notice outlasts a refusal, which saves nothing, and goes when the logbook is erased" {
   tab = open_page()
   edited = saved_logbook([saved_polka, "7"])
@@ -195,4 +223,14 @@ test "damage that's done while the page is open is announced, even if a save is 
   expect tally_and_notice(tab).1 == one_left_out
   log_rhythm(tab, "Samba", 2, "Pavane", 1)
   expect tally_and_notice(tab).1 == ""
+}
+
+test "damage that an erasing is the first to meet is announced only if the erasing isn't saved" {
+  tab = open_page()
+  reload_with(tab, saved_logbook([saved_polka]))
+  tab.store(:local, "logbook", saved_logbook([saved_polka, "7"]), is_heard: false)
+  is_full = each(false, true)
+  tab.set_storage_full(is_full)
+  erase(tab)
+  expect tally_and_notice(tab) == ("0 of 17", if is_full { one_left_out } else { "" })
 }

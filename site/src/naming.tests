@@ -1,5 +1,5 @@
 import test_tabs { BrowserTab, css, wait }
-import ./helpers { click_each, log_horseshoe, log_rhythm, open_page, text_of }
+import ./helpers { click_each, log_horseshoe, log_rhythm, open_page, open_paused, text_of }
 
 with test_tabs
 
@@ -157,6 +157,32 @@ test "each wrong name gets its own reason, which goes when the name is changed" 
   tab.type("Side", "behind")
   tab.click("Log it")
   expect tab.is_visible("Conga is trapped behind Bolero.")
+}
+
+test "moons that pass aren't a horseshoe, and a horseshoe isn't a tadpole on either side" {
+  tab = open_paused()
+  log_horseshoe(tab, "Polka", "Hora")
+  expect text_of(tab, ".objection")
+    == "Polka and Hora pass each other, so they don't share an orbit."
+  click_each(tab, ["Stand on Jig", "Watch Reel", "Tadpole"])
+  for side in ["ahead", "behind"] {
+    tab.type("Side", side)
+    tab.click("Log it")
+    expect text_of(tab, ".objection")
+      == "Reel comes at Jig from both sides, but a tadpole keeps to one."
+  }
+
+  expect text_of(tab, ".tally") == "0 of 17"
+}
+
+test "a credit says where the same thing happens in our own solar system" {
+  tab = open_paused()
+  log_horseshoe(tab, "Reel", "Jig")
+  expect text_of(tab, ".credit .aside")
+    == "Saturn's moons Janus and Epimetheus do this every four years."
+  log_rhythm(tab, "Bolero", 2, "Polka", 3)
+  expect text_of(tab, ".credit :is(h3, .aside)")
+    == "2:3 rhythm|Neptune and Pluto keep this time, which is why they never meet."
 }
 
 test "a logged pair can't be logged again from its other moon, even after a reload" {

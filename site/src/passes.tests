@@ -86,6 +86,31 @@ test "if there's no pass, a paused clock stays, a running one runs on, and a tri
   expect jump(tab, "Next") == "Day 637, 21:30|Close pass: 527,000 km"
 }
 
+test "a search backward names the earliest moment just if that's within its 60 days" {
+  set_time_limit(120s)
+  tab = open_paused()
+  click_each(tab, ["Stand on Galop", "Watch Conga"])
+  for (from, refusal) in [
+    (204, "There's no close pass before day 204, 00:00, back to the earliest moment."),
+    (205, "There's no close pass within 60 days before day 205, 00:00."),
+  ] {
+    go_to_day(tab, from)
+    expect jump(tab, "Previous") == "Day {from}, 00:00|" and text_of(tab, ".no-pass") == refusal
+  }
+}
+
+test "from either side of Pavane, Minuet's distance is the same, and leads to their next pass" {
+  set_time_limit(120s)
+  tab = open_paused()
+  click_each(tab, ["Stand on Pavane", "Watch Minuet", "Surface"])
+  go_to_day(tab, 1000)
+  expect text_of(tab, ".range") == "Minuet is 1,587,000 km away and retreating."
+  expect text_of(tab, ".nearest b") == "402,000 km"
+  tab.click("Walk to the far side")
+  expect text_of(tab, ".range") == "Minuet is 1,587,000 km away, below the horizon, and retreating."
+  expect jump(tab, "Next") == "Day 1,006, 21:30|Close pass: 505,000 km"
+}
+
 test "a jump goes by the pair and the time that showed at the press, and replaces a trip" {
   set_time_limit(120s)
   tab = open_paused()

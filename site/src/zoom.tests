@@ -64,6 +64,19 @@ test "zooming in at a close pass keeps both moons on the sky, and zooming back r
   expect [color_from_middle(tab, 0, 276), color_from_middle(tab, -89, 265)] == fitted
 }
 
+test "another view starts fitted, and coming back to Turning doesn't bring back its zoom" {
+  set_time_limit(120s)
+  tab = open_paused()
+  press_and_settle(tab, ["Stand on Jig", "Watch Reel"])
+  expect color_from_middle(tab, 0, 288) == Moon.jig.color
+  press_and_settle(tab, ["Zoom in", "Zoom in"])
+  expect tab.is_disabled("Zoom in")
+  press_and_settle(tab, ["Pinned"])
+  expect color_from_middle(tab, 0, 0) == Moon.jig.color and tab.is_enabled("Zoom in")
+  press_and_settle(tab, ["Turning"])
+  expect color_from_middle(tab, 0, 288) == Moon.jig.color and clock(tab) == "Day 144, 00:00"
+}
+
 test "the wheel and a pinch close in on her moon too" {
   set_time_limit(120s)
   tab = open_paused()
