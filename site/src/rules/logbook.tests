@@ -129,6 +129,25 @@ test "text with no readable list of entries is refused whole" {
   expect from_saved(text, Sky().record) is none
 }
 
+test "a sound saved entry is kept just if its day is 144 or later" (days_after_first: Int) {
+  set_time_limit(120s)
+  day = days_after_first.checked_add(144) else Int.max_value()
+  saved = saved_logbook([saved_rhythm("polka", 3, "bolero", 2, day: day)])
+  salvage = from_saved(saved, Sky().record) else panic("the list can't be read")
+  expect (salvage.book.entries.map(entry => entry.day), salvage.left_out)
+    == if days_after_first >= 0 { ([day], 0) } else { ([], 1) }
+}
+
+test "a damaged number of the last erasing costs no entry, and doesn't stop the next erasing" {
+  damage = each(`"x"`, "-1", "1e999", "9223372036854775807", "null")
+  sound = saved_rhythm("polka", 3, "bolero", 2)
+  saved = saved_logbook([sound]).replace("]}", `],"last_erased":` + damage + "}")
+  salvage = from_saved(saved, Sky().record) else panic("the list can't be read")
+  expect json.encode(salvage.book) == saved_logbook([sound]) and salvage.left_out == 0
+  var book = salvage.book
+  expect book.erase(1000).entries.map(entry => entry.first_erased) == [1000]
+}
+
 // Gives each item a day of its own, with the later ones on earlier days.
 fn logbook_from(mix: [Specimen], first_day: Int, record: Record) -> Logbook {
   var written = List<Text>()
@@ -223,23 +242,4 @@ test "however tabs log, erase and undo, each pair's latest entry stays, in the o
       == model.map(entry => (entry.relationship, entry.day))
     saved = json.encode(book)
   }
-}
-
-test "a damaged number of the last erasing costs no entry, and doesn't stop the next erasing" {
-  damage = each(`"x"`, "-1", "1e999", "9223372036854775807", "null")
-  sound = saved_rhythm("polka", 3, "bolero", 2)
-  saved = saved_logbook([sound]).replace("]}", `],"last_erased":` + damage + "}")
-  salvage = from_saved(saved, Sky().record) else panic("the list can't be read")
-  expect json.encode(salvage.book) == saved_logbook([sound]) and salvage.left_out == 0
-  var book = salvage.book
-  expect book.erase(1000).entries.map(entry => entry.first_erased) == [1000]
-}
-
-test "a sound saved entry is kept just if its day is 144 or later" (days_after_first: Int) {
-  set_time_limit(120s)
-  day = days_after_first.checked_add(144) else Int.max_value()
-  saved = saved_logbook([saved_rhythm("polka", 3, "bolero", 2, day: day)])
-  salvage = from_saved(saved, Sky().record) else panic("the list can't be read")
-  expect (salvage.book.entries.map(entry => entry.day), salvage.left_out)
-    == if days_after_first >= 0 { ([day], 0) } else { ([], 1) }
 }
