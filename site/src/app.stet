@@ -30,9 +30,10 @@ claim never uses motion.travel except [TimeControls]
 // The logbook changes only by a proposal, by erasing it, or by undoing that.
 claim never uses Storage.set except [discoveries.propose, discoveries.erase, discoveries.undo_erase]
 
-// Only erasing, or having nothing saved, calls for an empty logbook. A proposal doesn't, and nor
-// does an undo.
+// A new logbook is made only to stand in while there's no saved one that can be read.
 claim never uses Logbook.new except [discoveries.saved]
+
+// Only erasing empties a logbook. A proposal doesn't, and nor does an undo.
 claim never uses Logbook.erase except [discoveries.erase]
 
 // Every proposal is judged by the sky's record as it is then, and is dated that day.

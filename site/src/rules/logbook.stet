@@ -10,12 +10,15 @@ import ./sky { earliest_day }
 import ./survey { Relationship }
 import ./verdict { Doubt }
 
-// `first_erased` is the number of the first erasing that took the entry, if any has.
-pub data Entry { relationship: Relationship, day: Int, first_erased: Int? = none }
+// `day` is the one that the sky showed. logbook/erasing.stet explains the erasing numbers, here and
+// in Logbook.
+pub data Entry { relationship: Relationship, day: Int, first_erasing_number: Int? = none }
+
+Entry is Json { first_erasing_number as "first_erased" }
 
 // Other files can't write `entries`, so an entry comes in by `propose` or `from_saved`, or from
-// another logbook by `restore`. `last_erased` is the number of the latest erasing, in any tab.
-pub type Logbook { pub readonly entries: List<Entry>, last_erased: Int? = none }
+// another logbook by `restore`.
+pub type Logbook { pub readonly entries: List<Entry>, last_erasing_number: Int? = none }
   // Each pair is logged once, whichever of its moons it was seen from.
   // allow(slow-guard): twelve moons make only 66 pairs.
   claim every later in 0..@entries.size {
@@ -28,12 +31,13 @@ pub type Logbook { pub readonly entries: List<Entry>, last_erased: Int? = none }
   // No entry is from before the earliest moment. There's no latest, since the clock runs on.
   // allow(slow-guard): as above.
   claim every entry in @entries { entry.day >= earliest_day }
-  // No other method drops, rewrites or moves an entry, even one that's added later.
+  // No method but `erase` and `restore` drops, rewrites or moves an entry. That goes for any method
+  // that's added later, too.
   claim every method except [erase, restore] {
     every at, entry in old @entries { @entries.get(at) == entry }
   }
 
-pub Logbook is Json
+pub Logbook is Json { last_erasing_number as "last_erased" }
 
 fn is_possible(relationship: Relationship) -> Bool {
   if relationship.bond is :rhythm(ratio) and ratio.partner == ratio.home { return false }

@@ -145,7 +145,7 @@ test "a damaged number of the last erasing costs no entry, and doesn't stop the 
   salvage = from_saved(saved, Sky().record) else panic("the list can't be read")
   expect json.encode(salvage.book) == saved_logbook([sound]) and salvage.left_out == 0
   var book = salvage.book
-  expect book.erase(1000).entries.map(entry => entry.first_erased) == [1000]
+  expect book.erase(1000).entries.map(entry => entry.first_erasing_number) == [1000]
 }
 
 // Gives each item a day of its own, with the later ones on earlier days.

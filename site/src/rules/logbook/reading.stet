@@ -35,7 +35,8 @@ pub fn from_saved(text: Str, record: Record) -> Salvage? {
   }
 
   written = try entries_in(text)
-  var book = Logbook { entries: [], last_erased: json.try_decode<SavedErasing>(text)?.last_erased }
+  last_erasing_number = json.try_decode<SavedErasing>(text)?.last_erased
+  var book = Logbook { entries: [], last_erasing_number }
   for at, item in written {
     invariant book.entries == range_list(0, at).flat_map(done => kept_at(written, done, record))
     invariant every entry: Entry {
