@@ -21,11 +21,27 @@ pub live is_unreadable = @saved.is_unreadable
 
 // How many saved entries the visitor is told were left out.
 pub var left_out = count_left_out()
-live other_tabs = storage.watch(saved_key, on.outside_change: @left_out = count_left_out())
+
+// Nothing reads this. It's declared so that the watch runs, and updates the notice when another tab
+// saves. The slot's own `on.outside_change` won't do, since that also runs during this tab's save,
+// which would then end a notice that she has never seen.
+live other_tabs = storage.watch(saved_key, on.outside_change: update_notice())
+
+// The notice is about what's saved now, unless a save has just met damage that she wasn't told of.
+fn update_notice(untold: Int? = none) { @left_out = untold else count_left_out() }
 
 fn count_left_out() -> Int {
   text = Storage.get(:local, saved_key) else return 0
   logbook.from_saved(text, @opening_record)?.left_out else 0
+}
+
+// Every change to the logbook goes through here. Saving it drops the damaged entries, which ends
+// the notice. But if this tab hadn't heard of them, the notice follows the save instead.
+fn save<R: Owned>(change: pure fn(edit Logbook) -> R, warns_of_loss: Bool = true) -> R {
+  at_risk = if warns_of_loss { some(count_left_out()) } else { none }
+  answer = @saved.change(change)
+  update_notice(untold: if at_risk == @left_out { none } else { at_risk })
+  answer
 }
 
 // This is only for counts and hints. A new name is judged by the record as it is at the time.
@@ -48,18 +64,17 @@ task end_offer_on_leaving {
 pub fn erase() {
   now_ms = Clock.now().ms()
 
-  // This includes anything that another tab has logged, and this one has yet to hear of.
-  @erased = @saved.change(latest => latest.erase(now_ms))
-  @left_out = count_left_out()
+  // This includes anything that another tab has logged, and this one has yet to hear of. She has
+  // asked for every entry to go, so she needn't be warned that damaged ones went too.
+  @erased = save(latest => latest.erase(now_ms), warns_of_loss: false)
 }
 
 pub fn undo_erase() {
   returning = @erased.take() else return
-  at_risk = count_left_out()
-  @saved.change(latest => latest.restore(returning))
-  update_notice(at_risk)
+  save(latest => latest.restore(returning))
 }
 
+// This is a function so that app.stet can claim that each proposal is judged by what it returned.
 fn current_evidence() -> (Record, Int) {
   claim result == (motion.sky.record, motion.sky.day())
 
@@ -73,13 +88,5 @@ pub fn propose(relationship: Relationship) -> Outcome {
   }
 
   (record, day) = current_evidence()
-  at_risk = count_left_out()
-  outcome = @saved.change(latest => latest.propose(relationship, record, day))
-  update_notice(at_risk)
-  outcome
-}
-
-// A save ends the notice. But if this tab hadn't heard of the damage, she has yet to be told.
-fn update_notice(at_risk: Int) {
-  @left_out = if at_risk == @left_out { count_left_out() } else { at_risk }
+  save(latest => latest.propose(relationship, record, day))
 }
