@@ -4,7 +4,7 @@ import ./helpers {
   click_each, erase, listed, log_horseshoe, log_rhythm, one_left_out, open_page, open_paused,
   reload_with, tally_and_notice, text_of,
 }
-import ./rules/saved_text {
+import ./saved_text {
   saved_horseshoe, saved_logbook, saved_minuet, saved_polka, saved_rhythm, saved_samba,
 }
 

@@ -4,7 +4,7 @@ import ./helpers {
   chosen, click_each, clock, erase, go_to_day, listed, log_horseshoe, log_rhythm, one_left_out,
   open_page, open_paused, reload_with, saved_entries, tally_and_notice, text_of,
 }
-import ./rules/saved_text {
+import ./saved_text {
   saved_horseshoe, saved_logbook, saved_minuet, saved_polka, saved_rhythm, saved_samba,
 }
 

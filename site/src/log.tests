@@ -4,7 +4,7 @@ import ./helpers {
   chosen, click_each, clock, day, finish_trip, go_to_day, listed, log_horseshoe, log_rhythm,
   open_page, open_paused, text_of,
 }
-import ./rules/saved_text { saved_horseshoe, saved_logbook }
+import ./saved_text { saved_horseshoe, saved_logbook }
 
 with test_tabs
 

@@ -1,5 +1,5 @@
+import ../saved_text { saved_horseshoe, saved_logbook, saved_rhythm, saved_tadpole }
 import ./ratio { Ratio }
-import ./saved_text { saved_horseshoe, saved_logbook, saved_rhythm, saved_tadpole }
 import ./sky { Sky }
 
 const galop_leads = Relationship { home: :bolero, partner: :galop, bond: :tadpole(:ahead) }
