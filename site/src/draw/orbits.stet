@@ -2,26 +2,21 @@
 import browser
 import math { tau }
 import ../rules/camera { Camera, Frame }
-import ../rules/labels { Layout, name_place }
+import ../rules/labels { Layout }
 import ../rules/moons { Moon, planet_radius }
 import ../rules/picking { Target }
 import ../rules/sky { Sky, trail_ticks }
 import ../rules/vector { Vector }
 import ../rules/viewpoint { Viewpoint }
-import ./pen {
-  Pen, Sunlight, circle, disc, glow, label, line, measure_label, outline, shadow_strength, spare,
-  sun_angle,
-}
-import ./planet
+import ./names
+import ./pen { Pen, circle, disc, glow, line, outline, shadow_strength, sun_angle }
+import ./planet { Sunlight }
 import ./stars
 
 // A trail is drawn in this many pieces, each fainter than the last.
 const fade_steps = 16
 const shortest_stroke_pixels = 3.0
 const pass_mark_pixels = 19.0
-
-// The words that flank the home moon in a turning view, and how far to its right they are.
-const directions: List<(Text, F64)> = [("behind", -48.0), ("ahead →", 54.0)]
 
 // `scale` is in pixels for each unit of length.
 data Scene {
@@ -59,16 +54,13 @@ pub fn draw(
     trail: scene.draw_trail(pen, moon),
   })
 
-  layout = scene.lay_out_labels(pen, size, targets)
+  layout = names.lay_out(pen, size, viewpoint, targets)
   if is_at_pass and viewpoint.pair() is some((home, partner)) {
     mark_pass(pen, size, targets[Int(home)], targets[Int(partner)], layout)
   }
 
   for target in targets { scene.draw_moon(pen, target, layout) }
-  for placed in layout.labels {
-    label(pen, placed.text, placed.at, placed.color, is_bold: placed.is_bold)
-  }
-
+  names.draw_layout(pen, layout)
   targets
 }
 
@@ -85,25 +77,6 @@ fn draw_spoke(pen: Pen, center: Vector, home: Vector) {
   pen.set_line_dash([])
 }
 
-// Places the words that always show, which are the chosen moons' names and the directions.
-fn Scene.lay_out_labels(self, pen: Pen, size: Vector, targets: [Target]) -> Layout {
-  chosen = [@viewpoint.home, @viewpoint.partner].filter_map(moon => some(targets[Int(try moon)]))
-  var layout = Layout(size, chosen)
-  for target in chosen {
-    name =
-      measure_label(pen, target.moon.title, name_place(target), target.moon.color, is_bold: true)
-    layout.add_name(name, target)
-  }
-
-  if @viewpoint.mode == :turning and chosen.first() is some(home) {
-    for (word, right) in directions {
-      layout.add_direction(measure_label(pen, word, home.at + Vector { x: right }, "#8b93bd"))
-    }
-  }
-
-  layout
-}
-
 // A gold loop round both moons, whose outline breaks off wherever it would cross their labels.
 fn mark_pass(pen: Pen, size: Vector, home: Target, partner: Target, layout: Layout) {
   side = (partner.at - home.at).angle() + tau / 4.0
@@ -115,8 +88,7 @@ fn mark_pass(pen: Pen, size: Vector, home: Target, partner: Target, layout: Layo
   pen.fill()
 
   pen.save()
-  for placed in layout.labels { spare(pen, size, placed.area) }
-
+  names.spare(pen, size, layout)
   outline(pen, "#f0cf8e", 1.5)
   pen.restore()
 }
@@ -172,7 +144,7 @@ fn stroke_fading(pen: Pen, points: [Vector], color: Str, width: F64, opacity: F6
   pen.global_alpha = 1
 }
 
-// A moon that isn't chosen goes unnamed while its name would touch one of the layout's labels.
+// An unchosen moon's name is drawn along with it, so it's as faint, and later moons can cover it.
 fn Scene.draw_moon(self, pen: Pen, target: Target, layout: Layout) {
   (moon, at, radius) = (target.moon, target.at, target.radius)
   pen.global_alpha = @emphasis(moon).sqrt()
@@ -183,10 +155,6 @@ fn Scene.draw_moon(self, pen: Pen, target: Target, layout: Layout) {
     outline(pen, "#ffffff", 1.5)
   }
 
-  if not @viewpoint.has_chosen(moon) {
-    name = measure_label(pen, moon.title, name_place(target), moon.color)
-    if layout.has_room_for(name) { label(pen, name.text, name.at, name.color) }
-  }
-
+  if not @viewpoint.has_chosen(moon) { names.draw_unchosen(pen, target, layout) }
   pen.global_alpha = 1
 }

@@ -1,18 +1,12 @@
-// Shapes that both scenes use.
+// Shapes and lettering that both scenes use.
 import browser
 import math { tau }
-import ../rules/labels { Area, Label }
 import ../rules/vector { Vector }
 
 pub type Pen = CanvasRenderingContext2D
 
 // The direction of the sun among the stars, in radians.
 pub const sun_angle = 2.4
-
-const label_margin_pixels = 3.0
-
-// Where the sun is, as an angle on the screen, and how dark its shadows are, from 0 to 1.
-pub data Sunlight { angle: F64, strength: F64 }
 
 // In a view that spins fast, shadows would flicker. So they fade out, as in a long exposure.
 pub fn shadow_strength(radians_per_second: F64) -> F64 {
@@ -65,18 +59,7 @@ pub fn darken_edge(pen: Pen, center: Vector, radius: F64) {
   pen.fill()
 }
 
-pub fn darken_night(pen: Pen, center: Vector, radius: F64, sun: Sunlight) {
-  (noon, midnight) =
-    (center + Vector.polar(radius, sun.angle), center - Vector.polar(radius, sun.angle))
-  dusk = pen.create_linear_gradient(noon.x, noon.y, midnight.x, midnight.y)
-  dusk.add_color_stop(0.3, "rgb(8 10 24 / 0)")
-  dusk.add_color_stop(0.7, "rgb(8 10 24 / {(0.8 * sun.strength).to_fixed(3)})")
-  circle(pen, center, radius)
-  pen.fill_style = dusk
-  pen.fill()
-}
-
-fn set_font(pen: Pen, is_bold: Bool) {
+pub fn set_font(pen: Pen, is_bold: Bool) {
   pen.font = if is_bold { "600 14px system-ui, sans-serif" } else { "12px system-ui, sans-serif" }
   pen.text_align = :center
 }
@@ -88,26 +71,4 @@ pub fn label(pen: Pen, text: Str, at: Vector, color: Str, is_bold: Bool = false)
   pen.stroke_text(text, at.x, at.y)
   pen.fill_style = color
   pen.fill_text(text, at.x, at.y)
-}
-
-// Draws nothing, but finds the area that a label would take.
-pub fn measure_label(pen: Pen, text: Str, at: Vector, color: Str, is_bold: Bool = false) -> Label {
-  set_font(pen, is_bold)
-  ink = pen.measure_text(text)
-  area = Area {
-    left: at.x - ink.actual_bounding_box_left - label_margin_pixels,
-    top: at.y - ink.actual_bounding_box_ascent - label_margin_pixels,
-    right: at.x + ink.actual_bounding_box_right + label_margin_pixels,
-    bottom: at.y + ink.actual_bounding_box_descent + label_margin_pixels,
-  }
-
-  Label { text, color, is_bold, at, area }
-}
-
-// Keeps the pen out of an area of a canvas of this size, until the pen is restored.
-pub fn spare(pen: Pen, size: Vector, area: Area) {
-  elsewhere = Path2D()
-  elsewhere.rect(0, 0, size.x, size.y)
-  elsewhere.rect(area.left, area.top, area.right - area.left, area.bottom - area.top)
-  pen.clip(elsewhere, :evenodd)
 }

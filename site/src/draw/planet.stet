@@ -2,7 +2,7 @@
 import browser
 import math { pi }
 import ../rules/vector { Vector }
-import ./pen { Pen, Sunlight, circle, darken_edge, darken_night, glow, outline }
+import ./pen { Pen, circle, darken_edge, glow, outline }
 
 // A ring's edges are measured in radii of the planet.
 data Ring { inner: F64, outer: F64, color: Literal }
@@ -21,6 +21,9 @@ const bands: List<Text> = [
   "#f4e0b2", "#e9cd98", "#d6ab74", "#ecd3a2", "#dfbb85", "#cda06c", "#e4c895", "#d3b382", "#dcc69a",
   "#b9a988", "#9ba396", "#7f9195",
 ]
+
+// Where the sun is, as an angle on the screen, and how dark its shadows are, from 0 to 1.
+pub data Sunlight { angle: F64, strength: F64 }
 
 pub fn draw_from_above(pen: Pen, center: Vector, radius: F64, sun: Sunlight) {
   glow(pen, center, radius * 2.4, "#e8c890")
@@ -52,6 +55,17 @@ fn cast_shadow(pen: Pen, center: Vector, radius: F64, sun: Sunlight) {
   pen.fill_style = "#11152e"
   pen.fill_rect(-2.0 * radius, -radius, 2.0 * radius, 2.0 * radius)
   pen.restore()
+}
+
+fn darken_night(pen: Pen, center: Vector, radius: F64, sun: Sunlight) {
+  (noon, midnight) =
+    (center + Vector.polar(radius, sun.angle), center - Vector.polar(radius, sun.angle))
+  dusk = pen.create_linear_gradient(noon.x, noon.y, midnight.x, midnight.y)
+  dusk.add_color_stop(0.3, "rgb(8 10 24 / 0)")
+  dusk.add_color_stop(0.7, "rgb(8 10 24 / {(0.8 * sun.strength).to_fixed(3)})")
+  circle(pen, center, radius)
+  pen.fill_style = dusk
+  pen.fill()
 }
 
 // From a moon the rings would be edge on, and too thin to see, so they're tipped a little.

@@ -6,8 +6,14 @@ import ./vector { Vector }
 // A name keeps outside the ring round her moon, and steps farther out only if it's crowded.
 const name_gaps = [5.0, 13.0, 21.0, 29.0]
 
-// "behind" and "ahead" are just below her moon, and step up or down to make way. A name can block
-// three of these, so two names leave one even if the foot of the sky cuts off the lowest two.
+// The words that flank her moon in a turning view, and how far to its right they are.
+pub table Direction | word: Str | right: F64 {
+  behind            | "behind"  | -48.0
+  ahead             | "ahead →" | 54.0
+}
+
+// Those words are just below her moon, and step up or down to make way. A name can block three of
+// these, so two names leave one even if the foot of the sky cuts off the lowest two.
 const direction_drops = [14.0, 28.0, 0.0, 42.0, -14.0, -28.0, -42.0, -56.0, -70.0]
 
 pub data Area { left: F64, top: F64, right: F64, bottom: F64 }
@@ -34,6 +40,11 @@ fn Label.moved(self, by: Vector) -> Label {
 // Where a moon's name goes if nothing is in its way.
 pub fn name_place(moon: Target) -> Vector { moon.at - Vector { y: moon.radius + 11.0 } }
 
+// Level with her moon, and to one side of it. The drops are measured from here.
+pub fn direction_place(direction: Direction, home: Target) -> Vector {
+  home.at + Vector { x: direction.right }
+}
+
 // `moons` are the chosen ones, which a label shouldn't hide.
 pub type Layout { size: Vector, moons: List<Target>, pub readonly labels: List<Label> = [] }
   // No label touches another.
@@ -50,12 +61,12 @@ pub fn Layout.has_room_for(self, label: Label) -> Bool {
   @labels.all(placed => not placed.area.touches(label.area))
 }
 
-// `word` starts level with her moon, to one side of it.
+// `word` starts at its `direction_place`.
 pub fn Layout.add_direction(edit self, word: Label) {
   @add_best(direction_drops.map(drop => word.moved(Vector { y: drop })), none)
 }
 
-// `name` starts at its usual place. Failing that, it tries each side and corner of its moon.
+// `name` starts at its `name_place`. Failing that, it tries each side and corner of its moon.
 pub fn Layout.add_name(edit self, name: Label, moon: Target) {
   Area { left, top, right, bottom } = name.area
   half = Vector { x: right - left, y: bottom - top } / 2.0
@@ -92,12 +103,15 @@ fn Layout.add_best(edit self, choices: [Label], own_moon: Vector?) {
   if clear.min_by(choice => @flaws(choice.area, own_moon)) is some(best) { @labels.push(best) }
 }
 
-// Worst first: it's cut off, it hides a chosen moon, or it seems to name the wrong one.
-fn Layout.flaws(self, area: Area, own_moon: Vector?) -> (Bool, Bool, Bool) {
-  (
-    area.left < 0.0 or area.top < 0.0 or area.right > @size.x or area.bottom > @size.y,
-    @moons.any(moon => area.distance_to(moon.at) < moon.radius),
-    own_moon is some(own)
+// What's wrong with a place for a label. These are compared field by field, so each flaw is worse
+// than all those below it together.
+data Flaws is Ordered { is_cut_off: Bool, hides_a_chosen_moon: Bool, seems_to_name_another: Bool }
+
+fn Layout.flaws(self, area: Area, own_moon: Vector?) -> Flaws {
+  Flaws {
+    is_cut_off: area.left < 0.0 or area.top < 0.0 or area.right > @size.x or area.bottom > @size.y,
+    hides_a_chosen_moon: @moons.any(moon => area.distance_to(moon.at) < moon.radius),
+    seems_to_name_another: own_moon is some(own)
       and @moons.any(moon => (moon.at - area.middle()).length() < (own - area.middle()).length()),
-  )
+  }
 }

@@ -11,8 +11,8 @@ fn lay_out(home: Target, partner: Target, widths: (F64, F64), is_turning: Bool) 
   layout.add_name(label("home", widths.0, name_place(home)), home)
   layout.add_name(label("partner", widths.1, name_place(partner)), partner)
   if is_turning {
-    layout.add_direction(label("behind", 41.0, home.at + Vector { x: -48.0 }))
-    layout.add_direction(label("ahead", 52.0, home.at + Vector { x: 54.0 }))
+    layout.add_direction(label("behind", 41.0, direction_place(:behind, home)))
+    layout.add_direction(label("ahead", 52.0, direction_place(:ahead, home)))
   }
 
   layout.labels
