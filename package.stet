@@ -6,7 +6,7 @@ limits site
 
   // Changing the viewpoint never changes the motion. Other files can read the motion and work the
   // time controls, and can't call anything else there, such as a function that resets the sky.
-  only site/src/state/motion may use site/src/state/motion.stet except site/src/state/motion.sky, site/src/state/motion.ticks, site/src/state/motion.day, site/src/state/motion.latest_day, site/src/state/motion.record, site/src/state/motion.speed, site/src/state/motion.is_playing, site/src/state/motion.is_backward, site/src/state/motion.destination, site/src/state/motion.refusal, site/src/state/motion.is_unwelcome, site/src/state/motion.set_speed, site/src/state/motion.play_or_pause, site/src/state/motion.turn_around, site/src/state/motion.travel
+  only site/src/state/motion may use site/src/state/motion.stet except site/src/state/motion.sky, site/src/state/motion.ticks, site/src/state/motion.day, site/src/state/motion.latest_day, site/src/state/motion.record, site/src/state/motion.speed, site/src/state/motion.is_playing, site/src/state/motion.is_backward, site/src/state/motion.destination, site/src/state/motion.refusal, site/src/state/motion.prefers_reduced_motion, site/src/state/motion.set_speed, site/src/state/motion.play_or_pause, site/src/state/motion.turn_around, site/src/state/motion.travel
 
   // Nor can the motion or the time controls learn the viewpoint. Of the page's files, they can use
   // only the rules and the motion.

@@ -112,8 +112,7 @@ fn Scene.trace(self, moon: Moon, length: F64) -> (List<Vector>, Int) {
 // Returns the points that it drew through.
 fn Scene.draw_trail(self, pen: Pen, moon: Moon) -> List<Vector> {
   riding = @camera.riding()
-  (nearest, farthest) = @sky.lane(moon)
-  lap = tau * @scale * (nearest + farthest) / 2.0
+  lap = tau * @scale * @sky.radial_range(moon).middle()
   if moon == @viewpoint.partner {
     (points, _) = @trace(moon, lap * (0.95 + 24.0 * riding))
     stroke_fading(pen, points, moon.color, 7.0, 0.1)

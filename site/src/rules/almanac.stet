@@ -128,8 +128,13 @@ pub fn Almanac.reading(self, tick: Int) -> [Int] {
   @chapter_at(tick).readings[tick % chapter_ticks / ticks_per_reading]
 }
 
-// The nearest to the planet and the farthest from it that a moon is, from one tick to another.
-pub fn Almanac.lane(self, moon: Moon, first: Int, last: Int) -> (F64, F64) {
+// The nearest to the planet and the farthest from it that a moon is, over some stretch of time.
+pub data RadialRange { nearest: F64, farthest: F64 }
+
+pub fn RadialRange.middle(self) -> F64 { (@nearest + @farthest) / 2.0 }
+
+// Both ticks are included.
+pub fn Almanac.radial_range(self, moon: Moon, first: Int, last: Int) -> RadialRange {
   var nearest = F64.infinity(), farthest = 0.0
   for start in (first - first % chapter_ticks)..=last by chapter_ticks {
     radii = @chapter_at(start).tracks[Int(moon)].radii
@@ -139,7 +144,7 @@ pub fn Almanac.lane(self, moon: Moon, first: Int, last: Int) -> (F64, F64) {
     }
   }
 
-  (nearest, farthest)
+  RadialRange { nearest, farthest }
 }
 
 test "a long visit keeps only the chapters near the ones in use" {

@@ -11,11 +11,14 @@ const whole_system = 5.1
 // A turning view holds its moon straight below the planet.
 const pin_angle = -pi / 2.0
 
+// A fitted turning view reaches this many times as far out as the chosen moons go.
+const turning_margin = 1.22
+
 // How fast the camera closes on a new viewpoint, per second.
 const easing_rate = 6.0
 
-// Moons that share an orbit are never more than this share of its radius from it. Widening the
-// lane pushes its edges out by `lane_push` of that radius, which makes it about four times as wide.
+// A lane is an orbit that moons share. They're never more than this share of its radius from it.
+// Widening it pushes its edges out by `lane_push` of that radius, to about four times as wide.
 const lane_width = 0.06
 const lane_push = 0.19
 
@@ -100,6 +103,8 @@ fn fade(edit value: F64, is_on: Bool, share: F64) {
 }
 
 // Each doubling of a turning view's zoom brings her moon halfway to the middle of the screen.
+// Zooming alone would put it `zoom` times as far out, so the zoom is squared: once to cancel that,
+// and once to bring it in.
 fn closing_on(moon: Moon, viewpoint: Viewpoint) -> F64 {
   is_closing = viewpoint.mode == :turning and viewpoint.home == moon and viewpoint.zoom > 1.0
   if is_closing { 1.0 - 1.0 / viewpoint.zoom.powi(2) } else { 0.0 }
@@ -107,12 +112,12 @@ fn closing_on(moon: Moon, viewpoint: Viewpoint) -> F64 {
 
 fn reach_for(sky: Sky, viewpoint: Viewpoint) -> F64 {
   home = viewpoint.home else return whole_system
-  own = sky.lane(home).1
-  other = sky.lane(viewpoint.partner else home).1
+  own = sky.radial_range(home).farthest
+  other = sky.radial_range(viewpoint.partner else home).farthest
   match viewpoint.mode {
     :above => whole_system
     :pinned => own + other
-    :turning | :surface => min(max(own, other) * 1.22, system_radius(sky, viewpoint))
+    :turning | :surface => min(max(own, other) * turning_margin, system_radius(sky, viewpoint))
   }
 }
 
@@ -125,18 +130,20 @@ fn system_radius(sky: Sky, viewpoint: Viewpoint) -> F64 {
 // The zoom at which every moon is in view.
 pub fn least_zoom(sky: Sky, viewpoint: Viewpoint) -> F64 {
   var everything = system_radius(sky, viewpoint)
-  if viewpoint.mode == :pinned and viewpoint.home is some(home) { everything += sky.lane(home).1 }
+  if viewpoint.mode == :pinned and viewpoint.home is some(home) {
+    everything += sky.radial_range(home).farthest
+  }
+
   reach_for(sky, viewpoint) / everything
 }
 
 // The radius of the orbit that the view turns with, if another moon shares it.
 pub fn shared_lane(sky: Sky, viewpoint: Viewpoint) -> F64? {
   if viewpoint.mode != :turning { return none }
-  (nearest, farthest) = sky.lane(try viewpoint.home)
-  radius = (nearest + farthest) / 2.0
+  radius = sky.radial_range(try viewpoint.home).middle()
   sharing = Moon.all.filter(moon => {
-    (low, high) = sky.lane(moon)
-    radius * (1.0 - lane_width) < low and high < radius * (1.0 + lane_width)
+    range = sky.radial_range(moon)
+    radius * (1.0 - lane_width) < range.nearest and range.farthest < radius * (1.0 + lane_width)
   })
 
   if sharing.size > 1 and sharing.has(try viewpoint.home) { radius } else { none }

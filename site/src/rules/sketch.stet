@@ -33,8 +33,8 @@ pub fn of(sky: Sky, a: Moon, b: Moon) -> Sketch {
 pub fn is_oval(sky: Sky, moon: Moon) -> Bool { straying(sky, moon) > 1.2 }
 
 fn straying(sky: Sky, moon: Moon) -> F64 {
-  (nearest, farthest) = sky.lane(moon)
-  farthest / nearest
+  range = sky.radial_range(moon)
+  range.farthest / range.nearest
 }
 
 test "Minuet's flower has five petals, whichever moon is named first" {

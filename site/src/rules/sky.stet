@@ -1,5 +1,5 @@
 // The moving system, and its memory. Nothing here knows where anyone is looking from.
-import ./almanac { Almanac, ticks_per_reading }
+import ./almanac { Almanac, RadialRange, ticks_per_reading }
 import ./moons { Moon }
 import ./orrery { Fix, ticks_per_day, true_fix }
 import ./record { Record, days_kept, readings_per_day }
@@ -123,6 +123,6 @@ pub fn Sky.seen(self, moon: Moon, age: Int) -> Fix {
 }
 
 // The nearest to the planet and the farthest from it that a moon has lately been.
-pub fn Sky.lane(self, moon: Moon) -> (F64, F64) {
-  @almanac.lane(moon, @ticks + 1 - trail_ticks, @ticks)
+pub fn Sky.radial_range(self, moon: Moon) -> RadialRange {
+  @almanac.radial_range(moon, @ticks + 1 - trail_ticks, @ticks)
 }

@@ -48,7 +48,8 @@ fn expect_as_if_run(sky: Sky, last: Int) {
     radii = trail.map(fix => fix.radius)
     expect sky.now(moon) == trail[0]
     expect every age in 1..trail_ticks { sky.seen(moon, age) == trail[age - 1] }
-    expect radii.min() == sky.lane(moon).0 and radii.max() == sky.lane(moon).1
+    range = sky.radial_range(moon)
+    expect radii.min() == range.nearest and radii.max() == range.farthest
   }
 }
 

@@ -14,7 +14,7 @@ const longest_frame_seconds = 0.25
 
 pub var sky = Sky()
 pub var speed = Speed.normal
-pub var is_playing = not is_unwelcome()
+pub var is_playing = not prefers_reduced_motion()
 pub var is_backward = false
 
 // The tick at which the trip that's under way will end.
@@ -30,7 +30,7 @@ pub live record = @sky.record
 
 // package.stet lets other files call just `travel` and these four functions. None of the four
 // changes the time, or where a trip ends.
-pub fn is_unwelcome() -> Bool {
+pub fn prefers_reduced_motion() -> Bool {
   claim identical(@sky, old @sky) and @speed == old @speed and @is_playing == old @is_playing
   claim @is_backward == old @is_backward and @destination == old @destination
 

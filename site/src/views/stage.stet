@@ -71,7 +71,7 @@ fn animate(canvas: HTMLCanvasElement) {
       motion.sky,
       observer.looking,
       seconds,
-      is_instant: motion.is_unwelcome(),
+      is_instant: motion.prefers_reduced_motion(),
       is_paused: not motion.is_playing,
     )
     size = fit(canvas, pen)
